@@ -1,0 +1,35 @@
+// The silhouette of a stack of lines, judged by their measured widths from the top down.
+
+// No line is wider than the one above it once some line has been narrower than the one above it.
+pub spec fn never_dips(widths: [Int]) -> Bool {
+  every upper in 1..widths.size {
+    every lower in upper + 1..widths.size {
+      not (widths[upper] < widths[upper - 1] and widths[lower] > widths[lower - 1])
+    }
+  }
+}
+
+// Some line is wider than both the top line and the bottom line.
+pub spec fn bulges(widths: [Int]) -> Bool {
+  any row in 0..widths.size {
+    widths[row] > widths[0] and widths[row] > widths[widths.size - 1]
+  }
+}
+
+// What the lines so far have done, which is all that matters to the lines below them.
+pub type Trend =
+  | level     // They're all equally wide.
+  | widened   // They've widened, and never narrowed.
+  | narrowed  // They've narrowed, and never widened.
+  | tapered   // They've widened, and then narrowed.
+
+// The trend once a line of this width is put below the last, or none if that would make a dip.
+pub fn Trend.after(self, last_width: Int, width: Int) -> Trend? {
+  if width == last_width { return self }
+
+  match self {
+    :level => if width > last_width { :widened } else { :narrowed }
+    :widened => if width > last_width { :widened } else { :tapered }
+    :narrowed | :tapered => if width > last_width { none } else { self }
+  }
+}
