@@ -1,0 +1,59 @@
+import random
+import ./helpers { ruler_of }
+import ./lengths { max_length }
+import ./model
+import ./oval { Ratio }
+import ./ruler { Word }
+
+const round = Style { line_height: 200, padding: 0, ratio: Ratio { across: 1, down: 1 } }
+
+test "one word gets the circle through its corners, plus the padding" {
+  style = Style { ..round, line_height: 600, padding: 50 }
+  expect fit(ruler_of([800], 0), style)
+    == Layout { breaks: [0, 1], balloon: Oval { width: 1100, height: 1100 } }
+}
+
+test "a speech that can taper does, even if a wedge would be smaller" {
+  // A line for each word would need a height of only 1132.
+  layout = fit(ruler_of([800, 700, 600, 100], 300), round) else panic("it fits")
+  expect layout.breaks == [0, 1, 3, 4] and layout.balloon.height == 1613
+}
+
+test "a speech that's too brief to taper gets the smallest balloon with no dip" {
+  expect fit(ruler_of([800, 700, 600], 300), round)?.breaks == [0, 1, 2, 3]
+  expect fit(ruler_of([800, 100, 700], 50), round)?.breaks == [0, 1, 3]
+}
+
+test "a speech that's too large for any balloon has no layout" {
+  expect fit(ruler_of([max_length], 0), round) is none
+  expect fit(ruler_of([1], 0), Style { ..round, padding: max_length }) is none
+  expect fit(ruler_of([max_length - 1], 0), round)?.balloon.width == max_length
+}
+
+// Few sizes make for many ties, and for words and spaces with no width.
+type Tiny = Int where 0 <= it <= 5
+type FewWords = List<(Tiny, Tiny)> where 1 <= it.size <= 9
+
+test "matches the model where ties are common" (
+  sizes: FewWords,
+  line_height: Tiny,
+  padding: Tiny,
+  across: Tiny,
+  down: Tiny,
+) {
+  words = sizes.map(((width, space_after)) => Word { width, space_after })
+  ratio = Ratio { across: across + 1, down: down + 1 }
+  style = Style { line_height: line_height + 1, padding, ratio }
+  expect fit(Ruler(words), style) == model.smallest_layout(words, style)
+}
+
+test "matches the model on speeches of lifelike sizes" {
+  var rng = random.new(each(0..200))
+  words = List.filled_by(4 + rng.below(9), _ => {
+    Word { width: 2000 + rng.below(50_000), space_after: 2500 + 300 * rng.below(2) }
+  })
+
+  ratio = Ratio { across: 2 + rng.below(5), down: 2 + rng.below(2) }
+  style = Style { line_height: 7000 + rng.below(6000), padding: rng.below(6000), ratio }
+  expect fit(Ruler(words), style) == model.smallest_layout(words, style)
+}
