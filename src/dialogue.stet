@@ -1,0 +1,84 @@
+// Reads and writes dialogue. *Asterisks* mark emphasis, and \* and \\ are those characters
+// themselves.
+import ./font { Face, Glyph }
+
+pub type Word = List<Glyph> where it.size > 0
+
+pub table Mistake | message: Str {
+  unclosed        | `this emphasis is never closed (write \* for an asterisk)`
+  doubled         | `emphasis takes single asterisks, as in *NOW* (write \* for an asterisk)`
+  bad_escape      | `a backslash has to be followed by * or by another backslash`
+}
+
+pub data BadMarkup { line_number: Int, mistake: Mistake }
+
+// Splits a speech at its spaces, tabs and line breaks. Emphasis may begin or end inside a word, and
+// may run over several.
+pub fn parse(text: Str) -> List<Word> {
+  var words = List<Word>()
+  var open_since: Int? = none  // The line on which the current emphasis began.
+  for index, line in text.lines() {
+    for marked in line.words() {
+      glyphs = read_word(marked, index + 1, edit open_since)
+      if not glyphs.is_empty() { words.push(glyphs) }
+    }
+  }
+
+  if open_since is some(line_number) { fail BadMarkup { line_number, mistake: :unclosed } }
+
+  words
+}
+
+fn read_word(marked: Str, line_number: Int, edit open_since: Int?) -> List<Glyph> {
+  var glyphs = List<Glyph>(), is_escaped = false, follows_mark = false
+  for char in marked.chars {
+    if is_escaped and char is not '*' | '\\' {
+      fail BadMarkup { line_number, mistake: :bad_escape }
+    }
+
+    is_mark = char == '*' and not is_escaped
+    is_escaped = char == '\\' and not is_escaped
+    if is_mark {
+      // Two marks would cancel out, and **NOW** would quietly be measured in regular type.
+      if follows_mark { fail BadMarkup { line_number, mistake: :doubled } }
+      open_since = if open_since is none { line_number } else { none }
+    } else if not is_escaped {
+      glyphs.push(Glyph { char, face: if open_since is none { :regular } else { :emphasized } })
+    }
+
+    follows_mark = is_mark
+  }
+
+  if is_escaped { fail BadMarkup { line_number, mistake: :bad_escape } }
+
+  glyphs
+}
+
+// A space is emphasized if the characters on both sides of it are.
+pub fn space_between(left: Word, right: Word) -> Glyph {
+  is_emphasized = left[left.size - 1].face == :emphasized and right[0].face == :emphasized
+  Glyph { char: ' ', face: if is_emphasized { :emphasized } else { :regular } }
+}
+
+// Writes words as one line, which opens and closes its own emphasis.
+pub fn write_line(words: [Word]) -> Text {
+  var line = "", face = Face.regular
+  for at, word in words {
+    if at > 0 {
+      write_glyph(edit line, edit face, space_between(words[at - 1], word))
+    }
+
+    for glyph in word { write_glyph(edit line, edit face, glyph) }
+  }
+
+  if face == :emphasized { line.push('*') }
+
+  line
+}
+
+fn write_glyph(edit line: Text, edit face: Face, glyph: Glyph) {
+  if glyph.face != face { line.push('*') }
+  if glyph.char is '*' | '\\' { line.push('\\') }
+  line.push_char(glyph.char)
+  face = glyph.face
+}
