@@ -6,6 +6,23 @@ pub type Positive = Int where 1 <= it <= max_length
 // The proportions of an oval, as in 3:2.
 pub data Ratio { across: Positive, down: Positive }
 
+pub Ratio is Shown {
+  fn text(self) -> Text { "{lengths.show(@across)}:{lengths.show(@down)}" }
+}
+
+// Reads 3:2, or 1.5 for 1.5:1. Both parts are kept in thousandths, as lengths are.
+pub Ratio is FromText {
+  misfit = "has to be two numbers above 0, such as 3:2, or one such as 1.5"
+
+  fn read(text: Str) -> Ratio? {
+    (across, down) = text.cut(':')
+    Ratio {
+      across: try Positive.of(try lengths.parse(across)),
+      down: try Positive.of(try lengths.parse(down else "1")),
+    }
+  }
+}
+
 pub data Style { line_height: Positive, padding: Length, ratio: Ratio }
 
 // An ellipse, by its full width and height.

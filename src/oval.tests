@@ -30,3 +30,9 @@ test "the largest balloon of any style can be measured" (style: Style) {
     expect widths[0] == widths[2] <= widths[1] <= balloon.width
   }
 }
+
+test "a ratio is two numbers, or one" {
+  expect Ratio.read("3:2") == Ratio { across: 3000, down: 2000 }
+  expect Ratio.read("1.618") == Ratio { across: 1618, down: 1000 }
+  expect Ratio.read(each("", "3:", ":2", "0:1", "1:0", "-3:2", "3:2:1")) is none
+}
