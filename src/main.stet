@@ -15,10 +15,11 @@ import ./ruler { Ruler }
 // *asterisks*. All lengths are in the same unit as the character widths.
 data Options {
   speech: cli.FileOrDash?,  // the dialogue, or standard input if there's none
-  widths: cli.File,  // lines such as "A 6.2 6.9": a character, its regular and emphasized widths
+  widths: cli.File,  // regular and emphasized widths, in lines such as "A 6.2 6.9"
   line_height: LineHeight,  // the height of each line
   padding: Padding,  // the margin between the text's oval and the balloon's outline
   ratio: Ratio = Ratio { across: 3000, down: 2000 },  // the balloon's width to its height
+  show_widths: Bool,  // print each line's measured width beside it
 }
 
 Options is cli.Cli {
@@ -65,7 +66,7 @@ fn run(options: Options) {
   layout = fitting.fit(ruler, style)
     else fail Failure.bad_input("the balloon would be more than 1000000 units wide or high")
 
-  io.with_stdout(add => add(report.text(words, layout))) catch e {
+  io.with_stdout(add => add(report.text(words, ruler, layout, options.show_widths))) catch e {
     fail Failure.output_lost("the output is incomplete: {e}")
   }
 }

@@ -41,15 +41,30 @@ test "emphasizing one word moves the breaks" with scenarios {
   })
 }
 
+test "shape goes by measured width, and not by the count of letters" with scenarios {
+  expected = """
+    IT-ILL   21
+    *WOW*    25
+     III     6.6
+
+    balloon: 56.856 wide, 37.904 high
+
+    """
+  with_tool(() => {
+    expect run_command("{usual} --show-widths", input: "IT-ILL *WOW* III")
+      == CommandResult { stdout: expected }
+  })
+}
+
 test "the options and both files decide the size" with scenarios {
   with_tool(() => {
     // At 2:1, a line of 16 by 6 touches an oval of 20 by 10.
     write_file("blocks", "\u{feff}A 1 16\r\n")
     write_file("speech", "\u{feff}*A*\r\n")
     expect run_command("speech -w blocks -l 6 -p 0 -r 2:1").stdout
-      .contains("balloon: 20 wide, 10 high\n")
+      .contains("balloon: 20 wide, 10 high (too brief to taper)\n")
     expect run_command("- -w blocks -l 12 -p 1.25 -r 1", input: "*A*").stdout
-      .contains("balloon: 22.5 wide, 22.5 high\n")
+      .contains("balloon: 22.5 wide, 22.5 high (too brief to taper)\n")
   })
 }
 
