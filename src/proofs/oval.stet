@@ -1,0 +1,111 @@
+part of oval
+
+proof fn squares_keep_order(less: Int, more: Int) {
+  require -more <= less <= more
+  claim 0 <= squared(less) <= squared(more)
+}
+
+proof fn smaller_box_fits(width: Int, height: Int, x: Int, y: Int, less_x: Int, less_y: Int) {
+  claim if encloses(width, height, x, y) and 0 <= less_x <= x and squared(less_y) <= squared(y) {
+    encloses(width, height, less_x, less_y)
+  }
+
+  if height > 0 and 0 <= less_x <= x { squares_keep_order(less_x * height, x * height) }
+  prove squared(less_y * width) == squared(less_y) * squared(width)
+  prove squared(y * width) == squared(y) * squared(width)
+}
+
+proof fn box_is_no_higher(width: Int, height: Int, x: Int, y: Int) {
+  require encloses(width, height, x, y)
+  claim -height <= y <= height
+
+  prove squared(y * width) <= squared(height * width)
+  prove -height * width <= y * width <= height * width
+}
+
+proof fn wider_ellipse_encloses(width: Int, height: Int, wider: Int, x: Int, y: Int) {
+  require encloses(width, height, x, y), width <= wider
+  claim encloses(wider, height, x, y)
+
+  box_is_no_higher(width, height, x, y)
+  squares_keep_order(y, height)
+  squares_keep_order(width, wider)
+  spare = squared(height) - squared(y)
+  prove squared(x * height) <= spare * squared(width)
+  prove spare * squared(width) <= spare * squared(wider)
+}
+
+proof fn larger_ellipse_encloses(width: Int, height: Int, wider: Int, higher: Int, x: Int, y: Int) {
+  require encloses(width, height, x, y), width <= wider, height <= higher
+  claim encloses(wider, higher, x, y)
+
+  wider_ellipse_encloses(width, height, wider, x, y)
+  wider_ellipse_encloses(height, wider, higher, y, x)
+}
+
+proof fn narrower_line_fits(
+  balloon: Oval,
+  style: Style,
+  count: Int,
+  row: Int,
+  wide: Int,
+  less: Int,
+) {
+  claim if 0 <= less <= wide and holds_line(balloon, style, count, row, wide) {
+    holds_line(balloon, style, count, row, less)
+  }
+
+  width = balloon.width - 2 * style.padding
+  height = balloon.height - 2 * style.padding
+  top = (count - 2 * row) * style.line_height
+  bottom = (count - 2 * row - 2) * style.line_height
+  smaller_box_fits(width, height, wide, top, less, top)
+  smaller_box_fits(width, height, wide, bottom, less, bottom)
+}
+
+// A stack fits exactly when each of its lines is within its room.
+pub proof fn rooms_decide(rooms: [Length], balloon: Oval, style: Style, widths: [Int]) {
+  require are_rooms(rooms, balloon, style, widths.size), every width in widths { width >= 0 }
+  claim holds_stack(balloon, style, widths)
+    == every row in 0..widths.size { widths[row] <= rooms[row] }
+
+  prove every row in 0..widths.size {
+    holds_line(balloon, style, widths.size, row, widths[row]) == (widths[row] <= rooms[row])
+  } by {
+    narrower_line_fits(balloon, style, widths.size, row, rooms[row], widths[row])
+    narrower_line_fits(balloon, style, widths.size, row, widths[row], rooms[row] + 1)
+  }
+}
+
+// A stack that fits has room for its height.
+pub proof fn crowded_holds_nothing(balloon: Oval, style: Style, widths: [Int]) {
+  require widths.size >= 1, holds_stack(balloon, style, widths)
+  claim not is_too_crowded(balloon, style, widths.size)
+
+  margin = 2 * style.padding
+  prove holds_line(balloon, style, widths.size, 0, widths[0])
+  box_is_no_higher(
+    balloon.width - margin,
+    balloon.height - margin,
+    widths[0],
+    widths.size * style.line_height,
+  )
+}
+
+pub proof fn higher_balloon_holds(small: Oval, large: Oval, style: Style, widths: [Int]) {
+  require has_proportions(small, style.ratio), has_proportions(large, style.ratio)
+  require small.height <= large.height, holds_stack(small, style, widths)
+  claim holds_stack(large, style, widths)
+
+  prove small.width <= large.width
+
+  margin = 2 * style.padding
+  (width, height) = (small.width - margin, small.height - margin)
+  (wider, higher) = (large.width - margin, large.height - margin)
+  prove every row in 0..widths.size { holds_line(large, style, widths.size, row, widths[row]) } by {
+    top = (widths.size - 2 * row) * style.line_height
+    bottom = (widths.size - 2 * row - 2) * style.line_height
+    larger_ellipse_encloses(width, height, wider, higher, widths[row], top)
+    larger_ellipse_encloses(width, height, wider, higher, widths[row], bottom)
+  }
+}
