@@ -1,7 +1,4 @@
 // Finds the best line breaks for a stack whose lines each have a known room.
-//
-// Breaks are positions among the words: 0, and then the end of each line. So [0, 1, 4, 5] puts five
-// words on three lines.
 import ./lengths { Length }
 import ./ruler { Ruler }
 import ./shape { Trend }

@@ -1,5 +1,7 @@
 // The silhouette of a stack of lines, judged by their measured widths from the top down.
 
+part proofs/shape
+
 // No line is wider than the one above it once some line has been narrower than the one above it.
 pub spec fn never_dips(widths: [Int]) -> Bool {
   every upper in 1..widths.size {
@@ -22,6 +24,14 @@ pub type Trend =
   | widened   // They've widened, and never narrowed.
   | narrowed  // They've narrowed, and never widened.
   | tapered   // They've widened, and then narrowed.
+
+pub spec fn has_trend(widths: [Int], trend: Trend) -> Bool {
+  has_widened = any row in 1..widths.size { widths[row] > widths[row - 1] }
+  has_narrowed = any row in 1..widths.size { widths[row] < widths[row - 1] }
+  never_dips(widths)
+    and has_widened == (trend is :widened | :tapered)
+    and has_narrowed == (trend is :narrowed | :tapered)
+}
 
 // The trend once a line of this width is put below the last, or none if that would make a dip.
 pub fn Trend.after(self, last_width: Int, width: Int) -> Trend? {
