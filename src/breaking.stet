@@ -1,7 +1,22 @@
 // Finds the best line breaks for a stack whose lines each have a known room.
 import ./lengths { Length }
-import ./ruler { Ruler }
-import ./shape { Trend }
+import ./ruler {
+  Ruler, Word, are_breaks, are_top_breaks, line_width, line_widths, more_words_are_wider,
+  one_more_line,
+}
+import ./shape { Trend, bulges, has_trend, never_dips, tapered_means_bulging, trend_follows }
+
+part proofs/breaking
+
+// The breaks put some words on every line, stay within the rooms and keep the silhouette.
+pub spec fn solves(words: [Word], rooms: [Length], must_taper: Bool, breaks: [Int]) -> Bool {
+  widths = line_widths(words, breaks)
+  are_breaks(words, breaks)
+    and widths.size == rooms.size
+    and (every row in 0..rooms.size { widths[row] <= rooms[row] })
+    and never_dips(widths)
+    and (bulges(widths) or not must_taper)
+}
 
 // Two drafts with as many lines and the same edge can be finished in exactly the same ways.
 data Edge { end: Int, last_width: Int, trend: Trend }
@@ -10,28 +25,72 @@ data Edge { end: Int, last_width: Int, trend: Trend }
 // unused.
 type Draft { breaks: List<Int>, edge: Edge, slack: i128 }
 
-// Returns breaks that put some words on every line, stay within the rooms and keep the silhouette,
-// or none if there are no such breaks. It prefers the least slack, and then the earliest breaks.
+// Of all the solutions, returns the one with the least slack, and then the earliest breaks.
 pub fn best_breaks(ruler: Ruler, rooms: [Length], must_taper: Bool) -> List<Int>? {
+  require rooms.size >= 1
+  claim if result is some(breaks) { solves(ruler.words, rooms, must_taper, breaks) }
+  claim every rival: List<Int> {
+    if solves(ruler.words, rooms, must_taper, rival) { result is not none }
+  }
+
   earliest = earliest_breaks(ruler, rooms)
+  prove every rival: List<Int> {
+    if solves(ruler.words, rooms, must_taper, rival) { earliest[0] <= 0 }
+  } by {
+    never_earlier(ruler.words, rooms, must_taper, rival, earliest, 0)
+  }
+
   if earliest[0] > 0 { return none }
 
   blank = Draft { breaks: [0], edge: Edge { end: 0, last_width: 0, trend: :level }, slack: 0 }
   var drafts: List<Draft> = [blank]
-  for row, room in rooms { drafts = add_line(ruler, drafts, room, earliest[row + 1]) }
+  proof blank_starts_all(ruler.words, rooms, must_taper, drafts)
+  for row, room in rooms {
+    invariant are_sound(ruler.words, rooms, row, drafts)
+    invariant every rival: List<Int> {
+      if solves(ruler.words, rooms, must_taper, rival) {
+        keeps_up(ruler.words, rooms, row, drafts, rival)
+      }
+    }
+
+    longer = add_line(ruler, drafts, room, earliest[row + 1])
+    proof stay_sound(ruler.words, rooms, row, drafts, longer)
+    prove every rival: List<Int> {
+      if solves(ruler.words, rooms, must_taper, rival) {
+        keeps_up(ruler.words, rooms, row + 1, longer, rival)
+      }
+    } by {
+      still_keeps_up(ruler.words, rooms, must_taper, rival, earliest, row, drafts, longer)
+    }
+
+    drafts = longer
+  }
+
+  prove every rival: List<Int> {
+    if solves(ruler.words, rooms, must_taper, rival) {
+      any draft in drafts { is_finished(ruler.words, must_taper, draft.edge) }
+    }
+  } by {
+    some_draft_finishes(ruler.words, rooms, must_taper, rival, drafts)
+  }
 
   best = try drafts.first_where(draft => {
     draft.edge.end == ruler.words.size and (draft.edge.trend == :tapered or not must_taper)
   })
 
+  proof finished_solves(ruler.words, rooms, must_taper, best.breaks, best.edge)
   best.breaks
 }
 
 // Fills the lines from the bottom up, as full as they'll go. If a break came any earlier than it
 // does here, the lines below it couldn't hold the rest of the words, whatever their shape.
 fn earliest_breaks(ruler: Ruler, rooms: [Length]) -> List<Int> {
+  claim are_earliest(ruler.words, rooms, 0, result)
+
   var earliest = List.filled(rooms.size + 1, ruler.words.size)
   for row in reverse 0..rooms.size {
+    invariant are_earliest(ruler.words, rooms, row, earliest)
+
     earliest[row] = earliest_start(ruler, earliest[row + 1], rooms[row])
   }
 
@@ -39,6 +98,9 @@ fn earliest_breaks(ruler: Ruler, rooms: [Length]) -> List<Int> {
 }
 
 fn earliest_start(ruler: Ruler, end: Int, room: Length) -> Int {
+  require 0 <= end <= ruler.words.size
+  claim 0 <= result <= end and (result == 0 or line_width(ruler.words, result - 1, end) > room)
+
   var start = end
   while start > 0 and ruler.width(start - 1, end) <= room { start -= 1 }
   start
@@ -47,11 +109,47 @@ fn earliest_start(ruler: Ruler, end: Int, room: Length) -> Int {
 // Puts each possible line below each draft, and keeps the best draft for each edge. Drafts come and
 // go in order of preference, so the first to reach an edge is its best.
 fn add_line(ruler: Ruler, drafts: [Draft], room: Length, earliest_end: Int) -> List<Draft> {
+  claim every next in result { comes_from(ruler.words, room, drafts, next) }
+  claim every draft in drafts {
+    every end in earliest_end..ruler.words.size + 1 {
+      if edge_below(ruler.words, room, draft.edge, end) is some(edge) { has_edge(result, edge) }
+    }
+  }
+
   var reached = Set<Edge>(), longer = List<Draft>()
-  for draft in drafts {
+  for at, draft in drafts {
+    invariant every next in longer { comes_from(ruler.words, room, drafts, next) }
+    invariant every edge in reached { has_edge(longer, edge) }
+    invariant every done in 0..at {
+      is_explored(ruler.words, room, drafts[done].edge, earliest_end, ruler.words.size + 1, reached)
+    }
+
     for end in max(draft.edge.end + 1, earliest_end)..ruler.words.size + 1 {
+      invariant every next in longer { comes_from(ruler.words, room, drafts, next) }
+      invariant every edge in reached { has_edge(longer, edge) }
+      invariant every done in 0..at {
+        is_explored(
+          ruler.words,
+          room,
+          drafts[done].edge,
+          earliest_end,
+          ruler.words.size + 1,
+          reached,
+        )
+      }
+
+      invariant is_explored(ruler.words, room, draft.edge, earliest_end, end, reached)
+
       width = ruler.width(draft.edge.end, end)
-      if width > room { break }
+      if width > room {
+        prove every later in end..ruler.words.size + 1 {
+          line_width(ruler.words, draft.edge.end, later) > room
+        } by {
+          more_words_are_wider(ruler.words, draft.edge.end, end, draft.edge.end, later)
+        }
+
+        break
+      }
 
       edge = draft.edge.after(end, width) else continue
       if reached.has(edge) { continue }

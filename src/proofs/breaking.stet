@@ -1,0 +1,217 @@
+// Why the search misses nothing: after each row, some draft has the same edge as the top lines of
+// any given solution, which these lemmas call the rival.
+part of breaking
+
+// These top lines are within their rooms, have no dip, and end at this edge.
+spec fn leads_to(words: [Word], rooms: [Length], breaks: [Int], edge: Edge) -> Bool {
+  widths = line_widths(words, breaks)
+  are_top_breaks(words, breaks)
+    and widths.size <= rooms.size
+    and (every row in 0..widths.size { widths[row] <= rooms[row] })
+    and edge.end == breaks[breaks.size - 1]
+    and (widths.size == 0
+      or (edge.last_width == widths[widths.size - 1] and has_trend(widths, edge.trend)))
+}
+
+spec fn are_sound(words: [Word], rooms: [Length], rows: Int, drafts: [Draft]) -> Bool {
+  every draft in drafts {
+    draft.breaks.size == rows + 1 and leads_to(words, rooms, draft.breaks, draft.edge)
+  }
+}
+
+spec fn keeps_up(words: [Word], rooms: [Length], rows: Int, drafts: [Draft], rival: [Int]) -> Bool {
+  0 <= rows < rival.size
+    and any draft in drafts { leads_to(words, rooms, rival[..rows + 1], draft.edge) }
+}
+
+// The edge below this one if the next line stops at `end`, or none if that line isn't allowed.
+spec fn edge_below(words: [Word], room: Length, edge: Edge, end: Int) -> Edge? {
+  width = line_width(words, edge.end, end)
+  if 0 <= edge.end < end <= min(words.size, Int.max_value()) and width <= room {
+    edge.after(end, width)
+  } else {
+    none
+  }
+}
+
+spec fn comes_from(words: [Word], room: Length, drafts: [Draft], next: Draft) -> Bool {
+  any draft in drafts {
+    next.breaks == draft.breaks + [next.edge.end]
+      and edge_below(words, room, draft.edge, next.edge.end) == next.edge
+  }
+}
+
+spec fn has_edge(drafts: [Draft], edge: Edge) -> Bool {
+  any draft in drafts { draft.edge == edge }
+}
+
+spec fn is_explored(
+  words: [Word],
+  room: Length,
+  edge: Edge,
+  from: Int,
+  to: Int,
+  reached: Set<Edge>,
+) -> Bool {
+  every end in from..to {
+    if edge_below(words, room, edge, end) is some(below) { reached.has(below) }
+  }
+}
+
+spec fn is_finished(words: [Word], must_taper: Bool, edge: Edge) -> Bool {
+  edge.end == words.size and (edge.trend == :tapered or not must_taper)
+}
+
+// From this row down, no line could begin a word earlier.
+spec fn are_earliest(words: [Word], rooms: [Length], from: Int, earliest: [Int]) -> Bool {
+  earliest.size == rooms.size + 1
+    and earliest[rooms.size] == words.size
+    and every row in max(from, 0)..rooms.size {
+      0 <= earliest[row] <= earliest[row + 1] <= words.size
+        and (earliest[row] == 0
+          or line_width(words, earliest[row] - 1, earliest[row + 1]) > rooms[row])
+    }
+}
+
+proof fn never_earlier(
+  words: [Word],
+  rooms: [Length],
+  must_taper: Bool,
+  rival: [Int],
+  earliest: [Int],
+  row: Int,
+) {
+  require solves(words, rooms, must_taper, rival), are_earliest(words, rooms, 0, earliest)
+  require 0 <= row <= rooms.size
+  claim earliest[row] <= rival[row]
+  decreases rooms.size - row
+
+  if row < rooms.size {
+    never_earlier(words, rooms, must_taper, rival, earliest, row + 1)
+    prove line_widths(words, rival)[row] <= rooms[row]
+    if rival[row] < earliest[row] {
+      more_words_are_wider(words, earliest[row] - 1, earliest[row + 1], rival[row], rival[row + 1])
+    }
+  }
+}
+
+proof fn blank_starts_all(words: [Word], rooms: [Length], must_taper: Bool, drafts: [Draft]) {
+  require drafts.size == 1, drafts[0].breaks == [0], drafts[0].edge.end == 0
+  claim are_sound(words, rooms, 0, drafts)
+  claim every rival: List<Int> {
+    if solves(words, rooms, must_taper, rival) { keeps_up(words, rooms, 0, drafts, rival) }
+  }
+}
+
+proof fn next_line(words: [Word], rooms: [Length], breaks: [Int], edge: Edge, end: Int) {
+  require leads_to(words, rooms, breaks, edge), breaks.size <= rooms.size
+  require edge.end < end <= min(words.size, Int.max_value()),
+    line_width(words, edge.end, end) <= rooms[breaks.size - 1]
+  claim match edge_below(words, rooms[breaks.size - 1], edge, end) {
+    some(below) => leads_to(words, rooms, breaks + [end], below)
+    none => not never_dips(line_widths(words, breaks + [end]))
+  }
+
+  one_more_line(words, breaks, end)
+  prove are_top_breaks(words, breaks + [end])
+  if breaks.size > 1 {
+    prove breaks[breaks.size - 2] < breaks[breaks.size - 1] and edge.end > 0
+    trend_follows(
+      line_widths(words, breaks),
+      edge.trend,
+      edge.last_width,
+      line_width(words, edge.end, end),
+    )
+  }
+}
+
+proof fn stay_sound(words: [Word], rooms: [Length], row: Int, drafts: [Draft], longer: [Draft]) {
+  require 0 <= row < rooms.size, are_sound(words, rooms, row, drafts)
+  require every next in longer { comes_from(words, rooms[row], drafts, next) }
+  claim are_sound(words, rooms, row + 1, longer)
+
+  prove every next in longer {
+    next.breaks.size == row + 2 and leads_to(words, rooms, next.breaks, next.edge)
+  } by {
+    end = next.edge.end
+    if drafts.first_where(
+      draft => next.breaks == draft.breaks + [end]
+        and edge_below(words, rooms[row], draft.edge, end) == next.edge
+    ) is some(above) {
+      next_line(words, rooms, above.breaks, above.edge, end)
+    }
+  }
+}
+
+proof fn top_never_dips(words: [Word], breaks: [Int], count: Int) {
+  require 1 <= count <= breaks.size, never_dips(line_widths(words, breaks))
+  claim never_dips(line_widths(words, breaks[..count]))
+
+  prove line_widths(words, breaks[..count]) == line_widths(words, breaks)[..count - 1]
+}
+
+proof fn still_keeps_up(
+  words: [Word],
+  rooms: [Length],
+  must_taper: Bool,
+  rival: List<Int>,
+  earliest: [Int],
+  row: Int,
+  drafts: [Draft],
+  longer: [Draft],
+) {
+  require solves(words, rooms, must_taper, rival), are_earliest(words, rooms, 0, earliest)
+  require 0 <= row < rooms.size,
+    keeps_up(words, rooms, row, drafts, rival),
+    words.size <= Int.max_value()
+  require every draft in drafts {
+    every end in earliest[row + 1]..words.size + 1 {
+      if edge_below(words, rooms[row], draft.edge, end) is some(edge) { has_edge(longer, edge) }
+    }
+  }
+
+  claim keeps_up(words, rooms, row + 1, longer, rival)
+
+  never_earlier(words, rooms, must_taper, rival, earliest, row + 1)
+  top_never_dips(words, rival, row + 2)
+  prove rival[..row + 1] + [rival[row + 1]] == rival[..row + 2]
+  prove line_widths(words, rival)[row] <= rooms[row]
+  if drafts.first_where(draft => leads_to(words, rooms, rival[..row + 1], draft.edge))
+      is some(above) {
+    next_line(words, rooms, rival[..row + 1], above.edge, rival[row + 1])
+    prove edge_below(words, rooms[row], above.edge, rival[row + 1]) is some(edge)
+      and has_edge(longer, edge)
+      and leads_to(words, rooms, rival[..row + 2], edge)
+  }
+}
+
+proof fn some_draft_finishes(
+  words: [Word],
+  rooms: [Length],
+  must_taper: Bool,
+  rival: [Int],
+  drafts: [Draft],
+) {
+  require solves(words, rooms, must_taper, rival), keeps_up(words, rooms, rooms.size, drafts, rival)
+  claim any draft in drafts { is_finished(words, must_taper, draft.edge) }
+
+  prove rival[..rooms.size + 1] == rival
+
+  if drafts.first_where(draft => leads_to(words, rooms, rival, draft.edge)) is some(last) {
+    tapered_means_bulging(line_widths(words, rival), last.edge.trend)
+  }
+}
+
+proof fn finished_solves(
+  words: [Word],
+  rooms: [Length],
+  must_taper: Bool,
+  breaks: [Int],
+  edge: Edge,
+) {
+  require rooms.size >= 1, breaks.size == rooms.size + 1
+  require leads_to(words, rooms, breaks, edge), is_finished(words, must_taper, edge)
+  claim solves(words, rooms, must_taper, breaks)
+
+  tapered_means_bulging(line_widths(words, breaks), edge.trend)
+}
