@@ -109,3 +109,13 @@ pub proof fn higher_balloon_holds(small: Oval, large: Oval, style: Style, widths
     larger_ellipse_encloses(width, height, wider, higher, widths[row], bottom)
   }
 }
+
+pub proof fn lines_are_no_wider(balloon: Oval, style: Style, widths: [Int]) {
+  require holds_stack(balloon, style, widths)
+  claim every row in 0..widths.size { widths[row] + 2 * style.padding <= balloon.width } by {
+    margin = 2 * style.padding
+    top = (widths.size - 2 * row) * style.line_height
+    prove holds_line(balloon, style, widths.size, row, widths[row])
+    box_is_no_higher(balloon.height - margin, balloon.width - margin, top, widths[row])
+  }
+}
