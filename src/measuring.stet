@@ -6,18 +6,46 @@ import ./ruler
 // Every glyph of the speech that has no width, once each and in the order that they appear.
 pub data MissingWidths { glyphs: List<Glyph> }
 
+pub spec fn total_width(glyphs: [Glyph], font: Font) -> Int {
+  glyphs.sum(glyph => font.width(glyph) else 0)
+}
+
+pub spec fn has_all(glyphs: [Glyph], font: Font) -> Bool {
+  every glyph in glyphs { font.width(glyph) is not none }
+}
+
+// The space after a word, which the last word doesn't have.
+fn space_after(words: [dialogue.Word], at: Int) -> List<Glyph> {
+  if at + 1 < words.size { [dialogue.space_between(words[at], words[at + 1])] } else { [] }
+}
+
 pub fn measure(words: [dialogue.Word], font: Font) -> List<ruler.Word> {
+  claim succeeds == every at in 0..words.size {
+    has_all(words[at], font) and has_all(space_after(words, at), font)
+  }
+
+  claim if succeeds {
+    result.size == words.size and every at in 0..words.size {
+      result[at].width == total_width(words[at], font)
+        and result[at].space_after == total_width(space_after(words, at), font)
+    }
+  }
+
   var measured = List<ruler.Word>(), missing = Set<Glyph>()
   for at, word in words {
-    width = width_of(word, font, edit missing)
-    is_last = at + 1 == words.size
-    space_after = if is_last {
-      0
-    } else {
-      width_of([dialogue.space_between(word, words[at + 1])], font, edit missing)
+    invariant missing.is_empty() == every done in 0..at {
+      has_all(words[done], font) and has_all(space_after(words, done), font)
     }
 
-    measured.push(ruler.Word { width, space_after })
+    invariant measured.size == at and every done in 0..at {
+      measured[done].width == total_width(words[done], font)
+        and measured[done].space_after == total_width(space_after(words, done), font)
+    }
+
+    measured.push(ruler.Word {
+      width: width_of(word, font, edit missing),
+      space_after: width_of(space_after(words, at), font, edit missing),
+    })
   }
 
   if not missing.is_empty() { fail MissingWidths { glyphs: missing.keys() } }
@@ -27,8 +55,14 @@ pub fn measure(words: [dialogue.Word], font: Font) -> List<ruler.Word> {
 
 // Adds up the widths that the font has, and notes the rest, so that one run can report them all.
 fn width_of(glyphs: [Glyph], font: Font, edit missing: Set<Glyph>) -> Size {
+  claim result == total_width(glyphs, font)
+  claim missing.is_empty() == ((old missing).is_empty() and has_all(glyphs, font))
+
   var total = 0
-  for glyph in glyphs {
+  for at, glyph in glyphs {
+    invariant total == total_width(glyphs[..at], font)
+    invariant missing.is_empty() == ((old missing).is_empty() and has_all(glyphs[..at], font))
+
     if font.width(glyph) is some(width) { total += width } else { missing.add(glyph) }
   }
 
