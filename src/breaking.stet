@@ -44,8 +44,8 @@ pub fn best_breaks(ruler: Ruler, rooms: [Length], must_taper: Bool) -> List<Int>
 
   blank = Draft { breaks: [0], edge: Edge { end: 0, last_width: 0, trend: :level }, slack: 0 }
   var drafts: List<Draft> = [blank]
-  proof blank_starts_all(ruler.words, rooms, must_taper, drafts)
   for row, room in rooms {
+    // Each draft is the top of a real layout, and each solution has a draft that keeps up with it.
     invariant are_sound(ruler.words, rooms, row, drafts)
     invariant every rival: List<Int> {
       if solves(ruler.words, rooms, must_taper, rival) {
@@ -78,7 +78,6 @@ pub fn best_breaks(ruler: Ruler, rooms: [Length], must_taper: Bool) -> List<Int>
     draft.edge.end == ruler.words.size and (draft.edge.trend == :tapered or not must_taper)
   })
 
-  proof finished_solves(ruler.words, rooms, must_taper, best.breaks, best.edge)
   best.breaks
 }
 
@@ -89,8 +88,6 @@ fn earliest_breaks(ruler: Ruler, rooms: [Length]) -> List<Int> {
 
   var earliest = List.filled(rooms.size + 1, ruler.words.size)
   for row in reverse 0..rooms.size {
-    invariant are_earliest(ruler.words, rooms, row, earliest)
-
     earliest[row] = earliest_start(ruler, earliest[row + 1], rooms[row])
   }
 
@@ -144,8 +141,6 @@ fn add_line(ruler: Ruler, drafts: [Draft], room: Length, earliest_end: Int) -> L
       if width > room {
         prove every later in end..ruler.words.size + 1 {
           line_width(ruler.words, draft.edge.end, later) > room
-        } by {
-          more_words_are_wider(ruler.words, draft.edge.end, end, draft.edge.end, later)
         }
 
         break

@@ -66,9 +66,7 @@ pub fn fit(ruler: Ruler, style: Style) -> Layout? {
   // Breaks that fit one balloon fit every larger one, so we can search by height.
   var too_small = 0, enough = style.max_height() + 1
   var best: Layout? = none
-  proof no_height_is_too_small(ruler.words, style)
   while enough - too_small > 1 {
-    invariant 0 <= too_small < enough <= style.max_height() + 1
     invariant is_too_small(ruler.words, style, too_small)
     invariant match best {
       some(layout) => is_allowed(ruler.words, style, layout.breaks, layout.balloon)

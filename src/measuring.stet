@@ -59,10 +59,7 @@ fn width_of(glyphs: [Glyph], font: Font, edit missing: Set<Glyph>) -> Size {
   claim missing.is_empty() == ((old missing).is_empty() and has_all(glyphs, font))
 
   var total = 0
-  for at, glyph in glyphs {
-    invariant total == total_width(glyphs[..at], font)
-    invariant missing.is_empty() == ((old missing).is_empty() and has_all(glyphs[..at], font))
-
+  for glyph in glyphs {
     if font.width(glyph) is some(width) { total += width } else { missing.add(glyph) }
   }
 

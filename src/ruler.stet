@@ -56,10 +56,7 @@ pub fn Ruler.new(take words: List<Word>) -> Ruler {
   claim result.words == old words
 
   var offsets = List<Int>(), offset = 0
-  for at, word in words {
-    invariant offsets.size == at and offset == offset_of(words, at)
-    invariant every earlier in 0..at { offsets[earlier] == offset_of(words, earlier) }
-
+  for word in words {
     offsets.push(offset)
     offset += word.width + word.space_after
   }

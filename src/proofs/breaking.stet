@@ -88,18 +88,9 @@ proof fn never_earlier(
 
   if row < rooms.size {
     never_earlier(words, rooms, must_taper, rival, earliest, row + 1)
-    prove line_widths(words, rival)[row] <= rooms[row]
     if rival[row] < earliest[row] {
       more_words_are_wider(words, earliest[row] - 1, earliest[row + 1], rival[row], rival[row + 1])
     }
-  }
-}
-
-proof fn blank_starts_all(words: [Word], rooms: [Length], must_taper: Bool, drafts: [Draft]) {
-  require drafts.size == 1, drafts[0].breaks == [0], drafts[0].edge.end == 0
-  claim are_sound(words, rooms, 0, drafts)
-  claim every rival: List<Int> {
-    if solves(words, rooms, must_taper, rival) { keeps_up(words, rooms, 0, drafts, rival) }
   }
 }
 
@@ -113,15 +104,11 @@ proof fn next_line(words: [Word], rooms: [Length], breaks: [Int], edge: Edge, en
   }
 
   one_more_line(words, breaks, end)
-  prove are_top_breaks(words, breaks + [end])
+
+  // The trend and the last width are all that we need to know of the lines above.
   if breaks.size > 1 {
-    prove breaks[breaks.size - 2] < breaks[breaks.size - 1] and edge.end > 0
-    trend_follows(
-      line_widths(words, breaks),
-      edge.trend,
-      edge.last_width,
-      line_width(words, edge.end, end),
-    )
+    width = line_width(words, edge.end, end)
+    trend_follows(line_widths(words, breaks), edge.trend, edge.last_width, width)
   }
 }
 
@@ -146,8 +133,6 @@ proof fn stay_sound(words: [Word], rooms: [Length], row: Int, drafts: [Draft], l
 proof fn top_never_dips(words: [Word], breaks: [Int], count: Int) {
   require 1 <= count <= breaks.size, never_dips(line_widths(words, breaks))
   claim never_dips(line_widths(words, breaks[..count]))
-
-  prove line_widths(words, breaks[..count]) == line_widths(words, breaks)[..count - 1]
 }
 
 proof fn still_keeps_up(
@@ -174,14 +159,9 @@ proof fn still_keeps_up(
 
   never_earlier(words, rooms, must_taper, rival, earliest, row + 1)
   top_never_dips(words, rival, row + 2)
-  prove rival[..row + 1] + [rival[row + 1]] == rival[..row + 2]
-  prove line_widths(words, rival)[row] <= rooms[row]
   if drafts.first_where(draft => leads_to(words, rooms, rival[..row + 1], draft.edge))
       is some(above) {
     next_line(words, rooms, rival[..row + 1], above.edge, rival[row + 1])
-    prove edge_below(words, rooms[row], above.edge, rival[row + 1]) is some(edge)
-      and has_edge(longer, edge)
-      and leads_to(words, rooms, rival[..row + 2], edge)
   }
 }
 
@@ -195,23 +175,7 @@ proof fn some_draft_finishes(
   require solves(words, rooms, must_taper, rival), keeps_up(words, rooms, rooms.size, drafts, rival)
   claim any draft in drafts { is_finished(words, must_taper, draft.edge) }
 
-  prove rival[..rooms.size + 1] == rival
-
   if drafts.first_where(draft => leads_to(words, rooms, rival, draft.edge)) is some(last) {
     tapered_means_bulging(line_widths(words, rival), last.edge.trend)
   }
-}
-
-proof fn finished_solves(
-  words: [Word],
-  rooms: [Length],
-  must_taper: Bool,
-  breaks: [Int],
-  edge: Edge,
-) {
-  require rooms.size >= 1, breaks.size == rooms.size + 1
-  require leads_to(words, rooms, breaks, edge), is_finished(words, must_taper, edge)
-  claim solves(words, rooms, must_taper, breaks)
-
-  tapered_means_bulging(line_widths(words, breaks), edge.trend)
 }

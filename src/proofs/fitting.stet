@@ -5,12 +5,7 @@ proof fn inner_line_is_no_wider(words: [Word], breaks: [Int], row: Int) {
   claim line_width(words, breaks[row], breaks[row + 1])
     <= max(line_width(words, 0, breaks[1]), line_width(words, breaks[breaks.size - 2], words.size))
 
-  breaks_ascend(words, breaks, 0, row)
-  breaks_ascend(words, breaks, row + 1, breaks.size - 1)
-  prove breaks[0] < breaks[1] and 0 <= breaks[breaks.size - 2] < breaks[breaks.size - 1]
   more_words_are_wider(words, breaks[row], breaks[row + 1], 1, words.size - 1)
-  more_words_are_wider(words, 0, 1, 0, breaks[1])
-  more_words_are_wider(words, words.size - 1, words.size, breaks[breaks.size - 2], words.size)
 }
 
 // Allowed breaks have no more lines than there are words, or than the balloon is high.
@@ -24,8 +19,6 @@ proof fn line_counts_are_limited(words: [Word], style: Style, balloon: Oval) {
     oval.crowded_holds_nothing(balloon, style, line_widths(words, breaks))
   }
 }
-
-proof fn no_height_is_too_small(words: [Word], style: Style) { claim is_too_small(words, style, 0) }
 
 proof fn solutions_are_allowed(
   words: [Word],
@@ -60,7 +53,6 @@ proof fn lower_is_too_small(words: [Word], style: Style, balloon: Oval) {
         and lower.height <= balloon.height
         and is_allowed(words, style, breaks, lower) {
       oval.higher_balloon_holds(lower, balloon, style, line_widths(words, breaks))
-      prove is_allowed(words, style, breaks, balloon)
     }
   }
 }

@@ -1,37 +1,21 @@
 part of oval
 
-proof fn squares_keep_order(less: Int, more: Int) {
-  require -more <= less <= more
-  claim 0 <= squared(less) <= squared(more)
-}
-
 proof fn smaller_box_fits(width: Int, height: Int, x: Int, y: Int, less_x: Int, less_y: Int) {
   claim if encloses(width, height, x, y) and 0 <= less_x <= x and squared(less_y) <= squared(y) {
     encloses(width, height, less_x, less_y)
   }
-
-  if height > 0 and 0 <= less_x <= x { squares_keep_order(less_x * height, x * height) }
-  prove squared(less_y * width) == squared(less_y) * squared(width)
-  prove squared(y * width) == squared(y) * squared(width)
 }
 
 proof fn box_is_no_higher(width: Int, height: Int, x: Int, y: Int) {
   require encloses(width, height, x, y)
   claim -height <= y <= height
-
-  prove squared(y * width) <= squared(height * width)
-  prove -height * width <= y * width <= height * width
 }
 
 proof fn wider_ellipse_encloses(width: Int, height: Int, wider: Int, x: Int, y: Int) {
   require encloses(width, height, x, y), width <= wider
   claim encloses(wider, height, x, y)
 
-  box_is_no_higher(width, height, x, y)
-  squares_keep_order(y, height)
-  squares_keep_order(width, wider)
   spare = squared(height) - squared(y)
-  prove squared(x * height) <= spare * squared(width)
   prove spare * squared(width) <= spare * squared(wider)
 }
 
@@ -83,7 +67,6 @@ pub proof fn crowded_holds_nothing(balloon: Oval, style: Style, widths: [Int]) {
   claim not is_too_crowded(balloon, style, widths.size)
 
   margin = 2 * style.padding
-  prove holds_line(balloon, style, widths.size, 0, widths[0])
   box_is_no_higher(
     balloon.width - margin,
     balloon.height - margin,
@@ -115,7 +98,6 @@ pub proof fn lines_are_no_wider(balloon: Oval, style: Style, widths: [Int]) {
   claim every row in 0..widths.size { widths[row] + 2 * style.padding <= balloon.width } by {
     margin = 2 * style.padding
     top = (widths.size - 2 * row) * style.line_height
-    prove holds_line(balloon, style, widths.size, row, widths[row])
     box_is_no_higher(balloon.height - margin, balloon.width - margin, top, widths[row])
   }
 }

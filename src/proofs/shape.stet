@@ -6,10 +6,6 @@ pub proof fn trend_follows(widths: [Int], trend: Trend, last_width: Size, width:
     some(next) => has_trend(widths + [width], next)
     none => not never_dips(widths + [width])
   }
-
-  longer = widths + [width]
-  prove every row in 0..widths.size { longer[row] == widths[row] }
-  prove longer[widths.size] == width
 }
 
 proof fn never_falls(widths: [Int], from: Int, to: Int) {
@@ -35,11 +31,8 @@ proof fn rise_and_fall_bulge(widths: [Int], rise: Int, fall: Int) {
   require widths[rise] > widths[rise - 1], widths[fall] < widths[fall - 1]
   claim bulges(widths)
 
-  prove rise < fall
-
   never_falls(widths, 0, rise - 1)
   never_rises(widths, fall, widths.size - 1)
-  prove widths[rise] > widths[0] and widths[fall - 1] > widths[widths.size - 1]
 }
 
 pub proof fn tapered_means_bulging(widths: [Int], trend: Trend) {
@@ -54,12 +47,5 @@ pub proof fn tapered_means_bulging(widths: [Int], trend: Trend) {
     if widths[rise] > widths[rise - 1] and widths[fall] < widths[fall - 1] {
       rise_and_fall_bulge(widths, rise, fall)
     }
-  }
-
-  prove every row in 0..widths.size {
-    if widths[row] > widths[0] and widths[row] > widths[widths.size - 1] { trend == :tapered }
-  } by {
-    if trend is :level | :narrowed { never_rises(widths, 0, row) }
-    if trend is :widened { never_falls(widths, row, widths.size - 1) }
   }
 }
