@@ -1,0 +1,27 @@
+#!/bin/sh
+# Runs the built program, $PROGRAM, on a pipe and on a speech far longer than any balloon's.
+set -eu
+
+printf 'space 2.6 2.9\nI 2.2 2.8\nA 5.6 6.7\nW 7.6 9\n' > widths
+
+# At 2:1, a line of 9 by 6 touches an oval of 15 by 7.5.
+printf '*W*\n\nballoon: 15 wide, 7.5 high (too brief to taper)\n' > expected
+echo '*W*' | "$PROGRAM" -w widths -l 6 -p 0 -r 2:1 > out
+diff expected out
+
+code=0
+echo 'AB' | "$PROGRAM" -w widths -l 6 -p 0 > out 2> err || code=$?
+[ "$code" = 1 ]
+[ ! -s out ]
+grep -qF 'no width was given for B (regular)' err
+
+awk 'BEGIN {
+  split("I A AW WAI IAWA WAIWA AAWIIW WWAIAIA", words, " ")
+  for (count = 0; count < 2000; count++) {
+    seed = (seed * 75 + 74) % 65537
+    print words[seed % 8 + 1]
+  }
+}' > long
+"$PROGRAM" long -w widths -l 9 -p 4 > out
+sed '/^$/,$d' out | tr -s ' ' '\n' | sed '/^$/d' | diff long -
+tail -n 1 out | grep -q '^balloon: [0-9.]* wide, [0-9.]* high$'
