@@ -18,3 +18,16 @@
 4. Every corner of every line is inside the padded oval, at the size that's printed.
 5. No other breaks that keep this silhouette fit a smaller balloon of my proportions.
 6. A character that I gave no width for is reported, and never guessed at.
+
+## Other rules that a user would notice
+
+- One run fits one speech. A blank line doesn't start another balloon, and an empty speech is refused.
+- Each line is a box of its measured width and the full line height, and the stack is centered in the
+  oval both ways. There's no kerning, and a hyphen isn't a place to break.
+- A character is one Unicode code point. Capitals and small letters are separate, and a combining
+  accent needs a width of its own, which may be 0.
+- A speech of several words needs a width for each of its spaces, even one that ends up at a break.
+- `**`, an emphasis that's never closed and a backslash before anything but `*` or `\` are refused.
+- A character that's listed twice in the widths is refused, and so is a length with a fourth decimal
+  place, which is never rounded.
+- Both inputs have to be UTF-8. A byte-order mark is ignored.
