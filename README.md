@@ -71,4 +71,6 @@ list of missing widths, printing the lines and the size, and settling ties. The 
 layouts with a fitter that tries every possible set of breaks. That the program always finishes without
 a panic isn't proved either.
 
-A speech of 200 words takes a few milliseconds, 2,000 take a quarter of a second, and 5,000 about 15 s.
+At 3:2, an ordinary speech of 200 words takes a few milliseconds, 2,000 words a third of a second and
+5,000 about 15 s. Hundreds of words in a very tall balloon, or with one enormous word, can take from
+seconds to minutes.
