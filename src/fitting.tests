@@ -57,3 +57,58 @@ test "matches the model on speeches of lifelike sizes" {
   style = Style { line_height: 7000 + rng.below(6000), padding: rng.below(6000), ratio }
   expect fit(Ruler(words), style) == model.smallest_layout(words, style)
 }
+
+test "the model for long speeches agrees with the one that tries every set of breaks" (
+  sizes: FewWords,
+  line_height: Tiny,
+) {
+  words = sizes.map(((width, space_after)) => Word { width, space_after })
+  style = Style { ..round, line_height: line_height + 1 }
+  layout = model.smallest_layout(words, style)
+  expect model.rankings(words, style, layout.balloon.height)[0].breaks == layout.breaks
+  expect model.rankings(words, style, layout.balloon.height - 1).is_empty()
+}
+
+// Which of README.md's rules chose between the two best layouts.
+type TieRule = fewest_lines | least_slack | earliest_breaks
+
+// Checks a layout against all that fit its balloon or the next lower one, and returns the rule that
+// settled the tie, if there was one.
+fn check_against_rankings(words: [Word], style: Style) -> TieRule? {
+  layout = fit(Ruler(words), style) else panic("it fits")
+  rankings = model.rankings(words, style, layout.balloon.height)
+  expect layout.breaks == rankings[0].breaks
+  expect layout.balloon == model.balloon_of(layout.balloon.height, style)
+  expect model.rankings(words, style, layout.balloon.height - 1).is_empty()
+
+  // A layout with more lines only lost by that rule if it would have won by the others.
+  best = rankings[0]
+  if rankings.any(rival => rival.slack < best.slack) { return :fewest_lines }
+  next = try rankings.get(1)
+  if next.line_count > best.line_count { return none }
+  if next.slack == best.slack { :earliest_breaks } else { :least_slack }
+}
+
+test "a full balloon of lifelike words matches the model" (seed: u64) {
+  var rng = random.new(seed)
+  words = List.filled_by(25 + rng.below(16), _ => {
+    Word { width: 2000 + rng.below(50_000), space_after: 2500 + 300 * rng.below(2) }
+  })
+
+  ratio = Ratio { across: 2 + rng.below(5), down: 2 + rng.below(2) }
+  style = Style { line_height: 7000 + rng.below(6000), padding: rng.below(6000), ratio }
+  _ = check_against_rankings(words, style)
+}
+
+test "each rule for ties settles some full balloons as the model does" {
+  var rng = random.new(1), rules = List<TieRule?>()
+  for _ in 0..600 {
+    words =
+      List.filled_by(25 + rng.below(16), _ => Word { width: 2 + rng.below(3), space_after: 1 })
+    ratio = Ratio { across: 2 + rng.below(5), down: 2 + rng.below(2) }
+    style = Style { line_height: 1 + rng.below(3), padding: rng.below(3), ratio }
+    rules.push(check_against_rankings(words, style))
+  }
+
+  expect every rule in TieRule.all { rules.count(used => used == rule) >= 5 }
+}

@@ -1,5 +1,5 @@
-// A slow and obvious fitter that tries every way to break a speech. It's written from the words of
-// SPEC.md and README.md, and calls none of the program's functions.
+// Slow and obvious fitters that try every way to break a speech. They're written from the words of
+// SPEC.md and README.md, and call none of the program's functions.
 import ./fitting { Layout }
 import ./oval { Oval, Style }
 import ./ruler { Word }
@@ -40,6 +40,66 @@ fn all_candidates(words: [Word]) -> List<Candidate> {
   })
 }
 
+// What README.md settles ties by, in its order.
+pub data Ranking { line_count: Int, slack: Int, breaks: List<Int> }
+
+// Ranks all the layouts that keep the silhouette in the balloon of this height, best first. Few fit
+// a balloon that's about the smallest, so this can take a speech that's too long for the above.
+pub fn rankings(words: [Word], style: Style, height: Int) -> List<Ranking> {
+  balloon = balloon_of(height, style)
+  var fitting = List<Candidate>()
+  for line_count in 1..words.size + 1 {
+    rooms = List.filled_by(line_count, row => room_of(balloon, style, line_count, row))
+    if rooms.all(room => room >= 0) {
+      fitting.append(ways_to_finish(Candidate { breaks: [0], widths: [] }, words, rooms))
+    }
+  }
+
+  fitting
+    .filter(each_one => is_short_long_short(each_one.widths) or is_brief(words))
+    .map(each_one => Ranking {
+      line_count: each_one.widths.size,
+      slack: slack(balloon, style, each_one.widths),
+      breaks: each_one.breaks,
+    })
+    .sorted_by(ranking => (ranking.line_count, ranking.slack, ranking.breaks[..]))
+}
+
+// Every way to put the rest of the words below these top lines with no dip, on a line for each
+// room.
+fn ways_to_finish(top: Candidate, words: [Word], rooms: [Int]) -> List<Candidate> {
+  start = top.breaks[top.breaks.size - 1]
+  if rooms.is_empty() {
+    return if start == words.size { [top] } else { [] }
+  }
+
+  if start == words.size { return [] }
+
+  // The rest can't fit if it's wider than all the rooms, even with the widest space at each break.
+  widest_space = words.map(word => word.space_after).max() else 0
+  if width_of(words[start..]) > rooms.sum() + (rooms.size - 1) * widest_space { return [] }
+
+  var ways = List<Candidate>()
+  for end in start + 1..words.size + 1 {
+    width = width_of(words[start..end])
+    if width > rooms[0] { break }
+    longer = Candidate { breaks: top.breaks + [end], widths: top.widths + [width] }
+    if rises_then_falls(longer.widths) { ways.append(ways_to_finish(longer, words, rooms[1..])) }
+  }
+
+  ways
+}
+
+pub fn width_of(line: [Word]) -> Int {
+  line.sum(word => word.width) + line[..line.size - 1].sum(word => word.space_after)
+}
+
+pub fn is_brief(words: [Word]) -> Bool {
+  if words.size < 3 { return true }
+  between = width_of(words[1..words.size - 1])
+  words[0].width >= between or words[words.size - 1].width >= between
+}
+
 fn rises_then_falls(widths: [Int]) -> Bool {
   peak = widths.find_max_by(width => width) else panic("there's a line")
   widths[..peak + 1].is_sorted() and widths[peak..].reversed().is_sorted()
@@ -49,7 +109,7 @@ fn is_short_long_short(widths: [Int]) -> Bool {
   widths.first() != widths.max() and widths.last() != widths.max()
 }
 
-fn balloon_of(height: Int, style: Style) -> Oval {
+pub fn balloon_of(height: Int, style: Style) -> Oval {
   Oval { width: (height * style.ratio.across + style.ratio.down - 1) / style.ratio.down, height }
 }
 
@@ -73,11 +133,16 @@ fn holds_row(balloon: Oval, style: Style, line_count: Int, row: Int, x: Int) -> 
 fn slack(balloon: Oval, style: Style, widths: [Int]) -> Int {
   var total = 0
   for row, width in widths {
-    room = least_where(x => not holds_row(balloon, style, widths.size, row, x)) - 1
+    room = room_of(balloon, style, widths.size, row)
     total += (room - width) * (room - width)
   }
 
   total
+}
+
+// This is -1 if the row can't hold even a line of no width.
+fn room_of(balloon: Oval, style: Style, line_count: Int, row: Int) -> Int {
+  least_where(x => not holds_row(balloon, style, line_count, row, x)) - 1
 }
 
 // The least number from 0 to ten million that passes a test which all greater ones pass too.
