@@ -1,5 +1,7 @@
 // These tests run the real main on a simulated machine.
+import random
 import server/scenarios { CommandResult, run_command, write_file }
+import ./jobs { Job }
 
 const sample_widths: Str = embed "../examples/widths.txt"
 const usual = "--widths hand --line-height 9 --padding 4"
@@ -170,4 +172,51 @@ test "the printed lines are the speech, and fit the printed balloon" (speech: Sp
     // Some corner all but touches the padded oval. The 1e-12 is for this test's own floats.
     expect reaches.all(reach => reach <= 1.0 + 1e-12) and reaches.any(reach => reach > 0.999)
   })
+}
+
+// Runs a job, with its speech in a file or on standard input.
+fn run_job(job: Job, edit rng: random.Rng) -> CommandResult {
+  write_file("drawn", job.widths_file(edit rng))
+  speech = job.speech_file(edit rng)
+  if rng.below(2) == 0 {
+    return run_command("-w drawn {job.options()}", input: speech)
+  }
+
+  write_file("speech", speech)
+  run_command("speech -w drawn {job.options()}")
+}
+
+// The last number in the output, in thousandths.
+fn printed_height(stdout: Str) -> Int {
+  numbers = stdout.words().filter_map(word => word.to_float())
+  height = numbers.last() else panic("no size was printed")
+  (height * 1000.0).round().to_int() else panic("it's a length")
+}
+
+test "a drawn job prints exactly what the model does" (seed: u64) with scenarios {
+  var rng = random.new(seed)
+  with_tool(
+    () => for _ in 0..3 {
+      job = jobs.draw(edit rng)
+      result = run_job(job, edit rng)
+      expect result.exit_code == 0 and result.stderr == ""
+      expect job.output(printed_height(result.stdout)) == result.stdout
+    }
+  )
+}
+
+test "a drawn job is refused with just the widths that it lacks" (seed: u64) with scenarios {
+  var rng = random.new(seed)
+  with_tool(
+    () => for _ in 0..3 {
+      var job = jobs.draw(edit rng)
+      job.lose_widths(edit rng)
+      result = run_job(job, edit rng)
+      if job.missing().is_empty() {
+        expect job.output(printed_height(result.stdout)) == result.stdout
+      } else {
+        expect result == refusal(1, "no width was given for {job.missing().join(", ")}")
+      }
+    }
+  )
 }
