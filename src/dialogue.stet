@@ -54,8 +54,24 @@ fn read_word(marked: Str, line_number: Int, edit open_since: Int?) -> List<Glyph
   glyphs
 }
 
-// A space is emphasized if the characters on both sides of it are.
+// README.md's rule: a space is emphasized if the characters on both sides of it are.
+pub spec fn proper_space(left: [Glyph], right: [Glyph]) -> Glyph {
+  match (left.last()?.face, right.first()?.face) {
+    (some(:emphasized), some(:emphasized)) => Glyph { char: ' ', face: :emphasized }
+    else => Glyph { char: ' ', face: :regular }
+  }
+}
+
+// All that's lettered for these words on one line: their glyphs, and one space between each two.
+pub spec fn spaced(words: [Word]) -> [Glyph] {
+  last = words.last() else return []
+  if words.size == 1 { return last }
+  spaced(words[..words.size - 1]) + [proper_space(words[words.size - 2], last)] + last
+}
+
 pub fn space_between(left: Word, right: Word) -> Glyph {
+  claim result == proper_space(left, right)
+
   is_emphasized = left[left.size - 1].face == :emphasized and right[0].face == :emphasized
   Glyph { char: ' ', face: if is_emphasized { :emphasized } else { :regular } }
 }

@@ -1,7 +1,7 @@
 // Measures a speech's words in the letterer's font.
-import ./dialogue
+import ./dialogue { proper_space, spaced }
 import ./font { Font, Glyph }
-import ./ruler
+import ./ruler { line_width }
 
 // Every glyph of the speech that has no width, once each and in the order that they appear.
 pub data MissingWidths { glyphs: List<Glyph> }
@@ -15,31 +15,49 @@ pub spec fn has_all(glyphs: [Glyph], font: Font) -> Bool {
 }
 
 // The space after a word, which the last word doesn't have.
-fn space_after(words: [dialogue.Word], at: Int) -> List<Glyph> {
-  if at + 1 < words.size { [dialogue.space_between(words[at], words[at + 1])] } else { [] }
+pub spec fn proper_space_after(words: [dialogue.Word], at: Int) -> [Glyph] {
+  if 0 <= at < words.size - 1 { [proper_space(words[at], words[at + 1])] } else { [] }
+}
+
+// Each word and each space has the sum of its glyphs' widths.
+pub spec fn are_measures(measured: [ruler.Word], words: [dialogue.Word], font: Font) -> Bool {
+  measured.size == words.size and every at in 0..words.size {
+    measured[at].width == total_width(words[at], font)
+      and measured[at].space_after == total_width(proper_space_after(words, at), font)
+  }
+}
+
+// The width that the fitter takes a line to have is that of the glyphs that are lettered on it.
+pub proof fn lines_are_as_lettered(
+  measured: [ruler.Word],
+  words: [dialogue.Word],
+  font: Font,
+  start: Int,
+  end: Int,
+) {
+  require are_measures(measured, words, font), 0 <= start < end <= words.size
+  claim line_width(measured, start, end) == total_width(spaced(words[start..end]), font)
+  decreases end - start
+
+  if start < end - 1 { lines_are_as_lettered(measured, words, font, start, end - 1) }
 }
 
 pub fn measure(words: [dialogue.Word], font: Font) -> List<ruler.Word> {
   claim succeeds == every at in 0..words.size {
-    has_all(words[at], font) and has_all(space_after(words, at), font)
+    has_all(words[at], font) and has_all(proper_space_after(words, at), font)
   }
 
-  claim if succeeds {
-    result.size == words.size and every at in 0..words.size {
-      result[at].width == total_width(words[at], font)
-        and result[at].space_after == total_width(space_after(words, at), font)
-    }
-  }
+  claim if succeeds { are_measures(result, words, font) }
 
   var measured = List<ruler.Word>(), missing = Set<Glyph>()
   for at, word in words {
     invariant missing.is_empty() == every done in 0..at {
-      has_all(words[done], font) and has_all(space_after(words, done), font)
+      has_all(words[done], font) and has_all(proper_space_after(words, done), font)
     }
 
     invariant measured.size == at and every done in 0..at {
       measured[done].width == total_width(words[done], font)
-        and measured[done].space_after == total_width(space_after(words, done), font)
+        and measured[done].space_after == total_width(proper_space_after(words, done), font)
     }
 
     measured.push(ruler.Word {
@@ -51,6 +69,13 @@ pub fn measure(words: [dialogue.Word], font: Font) -> List<ruler.Word> {
   if not missing.is_empty() { fail MissingWidths { glyphs: missing.keys() } }
 
   measured
+}
+
+fn space_after(words: [dialogue.Word], at: Int) -> List<Glyph> {
+  require 0 <= at < words.size
+  claim result == proper_space_after(words, at)
+
+  if at + 1 < words.size { [dialogue.space_between(words[at], words[at + 1])] } else { [] }
 }
 
 // Adds up the widths that the font has, and notes the rest, so that one run can report them all.
