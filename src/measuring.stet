@@ -3,6 +3,8 @@ import ./dialogue { proper_space, spaced }
 import ./font { Font, Glyph }
 import ./ruler { line_width }
 
+part proofs/measuring
+
 // Every glyph of the speech that has no width, once each and in the order that they appear.
 pub data MissingWidths { glyphs: List<Glyph> }
 
@@ -12,6 +14,19 @@ pub spec fn total_width(glyphs: [Glyph], font: Font) -> Int {
 
 pub spec fn has_all(glyphs: [Glyph], font: Font) -> Bool {
   every glyph in glyphs { font.width(glyph) is not none }
+}
+
+// The glyphs that have no width, once each and in the order that they first appear.
+pub spec fn lacking(glyphs: [Glyph], font: Font) -> [Glyph] {
+  claim every glyph: Glyph {
+    result.has(glyph) == (glyphs.has(glyph) and font.width(glyph) is none)
+  }
+
+  claim result.all_distinct(glyph => glyph)
+
+  last = glyphs.last() else return []
+  earlier = lacking(glyphs[..glyphs.size - 1], font)
+  if font.width(last) is none and not earlier.has(last) { earlier + [last] } else { earlier }
 }
 
 // The space after a word, which the last word doesn't have.
@@ -43,18 +58,13 @@ pub proof fn lines_are_as_lettered(
 }
 
 pub fn measure(words: [dialogue.Word], font: Font) -> List<ruler.Word> {
-  claim succeeds == every at in 0..words.size {
-    has_all(words[at], font) and has_all(proper_space_after(words, at), font)
-  }
-
+  claim succeeds == has_all(spaced(words), font)
+  claim if fails MissingWidths(missing) { missing.glyphs == lacking(spaced(words), font) }
   claim if succeeds { are_measures(result, words, font) }
 
   var measured = List<ruler.Word>(), missing = Set<Glyph>()
   for at, word in words {
-    invariant missing.is_empty() == every done in 0..at {
-      has_all(words[done], font) and has_all(proper_space_after(words, done), font)
-    }
-
+    invariant missing.keys() == lacking(glyphs_before(words, at), font)
     invariant measured.size == at and every done in 0..at {
       measured[done].width == total_width(words[done], font)
         and measured[done].space_after == total_width(proper_space_after(words, done), font)
@@ -64,6 +74,9 @@ pub fn measure(words: [dialogue.Word], font: Font) -> List<ruler.Word> {
       width: width_of(word, font, edit missing),
       space_after: width_of(space_after(words, at), font, edit missing),
     })
+
+    proof lacking_grows(glyphs_before(words, at), word, font)
+    proof lacking_grows(glyphs_before(words, at) + word, proper_space_after(words, at), font)
   }
 
   if not missing.is_empty() { fail MissingWidths { glyphs: missing.keys() } }
@@ -81,10 +94,12 @@ fn space_after(words: [dialogue.Word], at: Int) -> List<Glyph> {
 // Adds up the widths that the font has, and notes the rest, so that one run can report them all.
 fn width_of(glyphs: [Glyph], font: Font, edit missing: Set<Glyph>) -> Size {
   claim result == total_width(glyphs, font)
-  claim missing.is_empty() == ((old missing).is_empty() and has_all(glyphs, font))
+  claim missing.keys() == also_lacking((old missing).keys(), glyphs, font)
 
   var total = 0
-  for glyph in glyphs {
+  for at, glyph in glyphs {
+    invariant missing.keys() == also_lacking((old missing).keys(), glyphs[..at], font)
+
     if font.width(glyph) is some(width) { total += width } else { missing.add(glyph) }
   }
 
