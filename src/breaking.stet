@@ -1,5 +1,6 @@
 // Finds the best line breaks for a stack whose lines each have a known room.
 import ./lengths { Length }
+import ./oval { squared }
 import ./ruler {
   Ruler, Word, are_breaks, are_top_breaks, line_width, line_widths, more_words_are_wider,
   one_more_line,
@@ -18,6 +19,21 @@ pub spec fn solves(words: [Word], rooms: [Length], must_taper: Bool, breaks: [In
     and (bulges(widths) or not must_taper)
 }
 
+// The sum of the squares of the room that each line leaves unused.
+pub spec fn slack_of(words: [Word], rooms: [Length], breaks: [Int]) -> Int {
+  range_list(0, breaks.size - 1).sum(row => {
+    squared((rooms.get(row) else 0) - line_width(words, breaks[row], breaks[row + 1]))
+  })
+}
+
+// The breaks have less slack than the rival's. Or they have as much, and are the same or come
+// earlier where they first differ.
+pub spec fn is_no_worse(words: [Word], rooms: [Length], breaks: [Int], rival: [Int]) -> Bool {
+  slack = slack_of(words, rooms, breaks)
+  rival_slack = slack_of(words, rooms, rival)
+  slack < rival_slack or (slack == rival_slack and breaks <= rival)
+}
+
 // Two drafts with as many lines and the same edge can be finished in exactly the same ways.
 data Edge { end: Int, last_width: Int, trend: Trend }
 
@@ -30,7 +46,9 @@ pub fn best_breaks(ruler: Ruler, rooms: [Length], must_taper: Bool) -> List<Int>
   require rooms.size >= 1
   claim if result is some(breaks) { solves(ruler.words, rooms, must_taper, breaks) }
   claim every rival: List<Int> {
-    if solves(ruler.words, rooms, must_taper, rival) { result is not none }
+    if solves(ruler.words, rooms, must_taper, rival) {
+      result is some(breaks) and is_no_worse(ruler.words, rooms, breaks, rival)
+    }
   }
 
   earliest = earliest_breaks(ruler, rooms)
@@ -46,7 +64,7 @@ pub fn best_breaks(ruler: Ruler, rooms: [Length], must_taper: Bool) -> List<Int>
   var drafts: List<Draft> = [blank]
   for row, room in rooms {
     // Each draft is the top of a real layout, and each solution has a draft that keeps up with it.
-    invariant are_sound(ruler.words, rooms, row, drafts)
+    invariant are_sound(ruler.words, rooms, row, drafts) and are_in_order(drafts)
     invariant every rival: List<Int> {
       if solves(ruler.words, rooms, must_taper, rival) {
         keeps_up(ruler.words, rooms, row, drafts, rival)
@@ -68,17 +86,21 @@ pub fn best_breaks(ruler: Ruler, rooms: [Length], must_taper: Bool) -> List<Int>
 
   prove every rival: List<Int> {
     if solves(ruler.words, rooms, must_taper, rival) {
-      any draft in drafts { is_finished(ruler.words, must_taper, draft.edge) }
+      any draft in drafts {
+        is_finished(ruler.words, must_taper, draft.edge)
+          and is_no_worse(ruler.words, rooms, draft.breaks, rival)
+      }
     }
   } by {
     some_draft_finishes(ruler.words, rooms, must_taper, rival, drafts)
   }
 
-  best = try drafts.first_where(draft => {
+  best = try drafts.find_where(draft => {
     draft.edge.end == ruler.words.size and (draft.edge.trend == :tapered or not must_taper)
   })
 
-  best.breaks
+  proof first_to_finish_is_best(ruler.words, rooms, must_taper, drafts, best)
+  drafts[best].breaks
 }
 
 // Fills the lines from the bottom up, as full as they'll go. If a break came any earlier than it
@@ -106,7 +128,10 @@ fn earliest_start(ruler: Ruler, end: Int, room: Length) -> Int {
 // Puts each possible line below each draft, and keeps the best draft for each edge. Drafts come and
 // go in order of preference, so the first to reach an edge is its best.
 fn add_line(ruler: Ruler, drafts: [Draft], room: Length, earliest_end: Int) -> List<Draft> {
+  proved require are_in_order(drafts)
+  claim are_in_order(result)
   claim every next in result { comes_from(ruler.words, room, drafts, next) }
+  claim every next in result { is_best_way(ruler.words, room, drafts, next) }
   claim every draft in drafts {
     every end in earliest_end..ruler.words.size + 1 {
       if edge_below(ruler.words, room, draft.edge, end) is some(edge) { has_edge(result, edge) }
@@ -116,6 +141,7 @@ fn add_line(ruler: Ruler, drafts: [Draft], room: Length, earliest_end: Int) -> L
   var reached = Set<Edge>(), longer = List<Draft>()
   for at, draft in drafts {
     invariant every next in longer { comes_from(ruler.words, room, drafts, next) }
+    invariant every next in longer { is_best_way(ruler.words, room, drafts, next) }
     invariant every edge in reached { has_edge(longer, edge) }
     invariant every done in 0..at {
       is_explored(ruler.words, room, drafts[done].edge, earliest_end, ruler.words.size + 1, reached)
@@ -123,6 +149,7 @@ fn add_line(ruler: Ruler, drafts: [Draft], room: Length, earliest_end: Int) -> L
 
     for end in max(draft.edge.end + 1, earliest_end)..ruler.words.size + 1 {
       invariant every next in longer { comes_from(ruler.words, room, drafts, next) }
+      invariant every next in longer { is_best_way(ruler.words, room, drafts, next) }
       invariant every edge in reached { has_edge(longer, edge) }
       invariant every done in 0..at {
         is_explored(
@@ -152,11 +179,20 @@ fn add_line(ruler: Ruler, drafts: [Draft], room: Length, earliest_end: Int) -> L
       reached.add(edge)
       slack = draft.slack + i128(room - width) * (room - width)
       longer.push(Draft { breaks: draft.breaks + [end], edge, slack })
+      proof first_way_is_best(ruler.words, room, drafts, at, longer[longer.size - 1])
     }
   }
 
-  longer.sort_by(draft => (draft.slack, draft.breaks[..]))
+  prove every next in longer { next.breaks.size == drafts[0].breaks.size + 1 }
+  sort_best_first(edit longer)
   longer
+}
+
+fn sort_best_first(edit drafts: List<Draft>) {
+  proved require every draft in drafts { draft.breaks.size == drafts[0].breaks.size }
+  claim are_in_order(drafts) and is_permutation(drafts, old drafts)
+
+  drafts.sort_by(draft => (draft.slack, draft.breaks[..]))
 }
 
 // The edge after one more line, or none if that line would make a dip.

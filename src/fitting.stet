@@ -32,6 +32,19 @@ pub spec fn is_too_small(words: [Word], style: Style, height: Int) -> Bool {
   }
 }
 
+// README.md's order of ties. No allowed breaks have fewer lines than these, and those with as many
+// are no better, judged by the room that the oval has for each line.
+pub spec fn wins_ties(words: [Word], style: Style, breaks: [Int], balloon: Oval) -> Bool {
+  any rooms: List<Length> {
+    oval.are_rooms(rooms, balloon, style, breaks.size - 1) and every rival: List<Int> {
+      if is_allowed(words, style, rival, balloon) {
+        breaks.size < rival.size
+          or (breaks.size == rival.size and breaking.is_no_worse(words, rooms, breaks, rival))
+      }
+    }
+  }
+}
+
 // Being too brief never excuses a speech that has some way to taper.
 pub proof fn brief_speech_cannot_taper(words: [Word], breaks: [Int]) {
   require are_breaks(words, breaks), is_too_brief(words)
@@ -60,6 +73,7 @@ pub fn fit(ruler: Ruler, style: Style) -> Layout? {
     some(layout) => is_allowed(ruler.words, style, layout.breaks, layout.balloon)
       and has_proportions(layout.balloon, style.ratio)
       and is_too_small(ruler.words, style, layout.balloon.height - 1)
+      and wins_ties(ruler.words, style, layout.breaks, layout.balloon)
     none => is_too_small(ruler.words, style, max_length)
   }
 
@@ -72,6 +86,7 @@ pub fn fit(ruler: Ruler, style: Style) -> Layout? {
       some(layout) => is_allowed(ruler.words, style, layout.breaks, layout.balloon)
         and has_proportions(layout.balloon, style.ratio)
         and layout.balloon.height == enough
+        and wins_ties(ruler.words, style, layout.breaks, layout.balloon)
       none => enough == style.max_height() + 1
     }
 
@@ -94,6 +109,7 @@ pub fn fit(ruler: Ruler, style: Style) -> Layout? {
 fn breaks_within(ruler: Ruler, style: Style, balloon: Oval) -> List<Int>? {
   claim match result {
     some(breaks) => is_allowed(ruler.words, style, breaks, balloon)
+      and wins_ties(ruler.words, style, breaks, balloon)
     none => every rival: List<Int> { not is_allowed(ruler.words, style, rival, balloon) }
   }
 

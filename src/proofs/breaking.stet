@@ -1,5 +1,5 @@
 // Why the search misses nothing: after each row, some draft has the same edge as the top lines of
-// any given solution, which these lemmas call the rival.
+// any given solution, which these lemmas call the rival, and is no worse than those lines.
 part of breaking
 
 // These top lines are within their rooms, have no dip, and end at this edge.
@@ -15,13 +15,34 @@ spec fn leads_to(words: [Word], rooms: [Length], breaks: [Int], edge: Edge) -> B
 
 spec fn are_sound(words: [Word], rooms: [Length], rows: Int, drafts: [Draft]) -> Bool {
   every draft in drafts {
-    draft.breaks.size == rows + 1 and leads_to(words, rooms, draft.breaks, draft.edge)
+    draft.breaks.size == rows + 1
+      and leads_to(words, rooms, draft.breaks, draft.edge)
+      and draft.slack == slack_of(words, rooms, draft.breaks)
+  }
+}
+
+spec fn precedes(slack: Int, breaks: [Int], other_slack: Int, other_breaks: [Int]) -> Bool {
+  slack < other_slack or (slack == other_slack and breaks <= other_breaks)
+}
+
+// The drafts all have as many lines, and the best comes first.
+spec fn are_in_order(drafts: [Draft]) -> Bool {
+  every first in 0..drafts.size {
+    every second in first..drafts.size {
+      (better, worse) = (drafts[first], drafts[second])
+      better.breaks.size == worse.breaks.size
+        and precedes(better.slack, better.breaks, worse.slack, worse.breaks)
+    }
   }
 }
 
 spec fn keeps_up(words: [Word], rooms: [Length], rows: Int, drafts: [Draft], rival: [Int]) -> Bool {
   0 <= rows < rival.size
-    and any draft in drafts { leads_to(words, rooms, rival[..rows + 1], draft.edge) }
+    and any draft in drafts { stands_for(words, rooms, draft, rival[..rows + 1]) }
+}
+
+spec fn stands_for(words: [Word], rooms: [Length], draft: Draft, top: [Int]) -> Bool {
+  leads_to(words, rooms, top, draft.edge) and is_no_worse(words, rooms, draft.breaks, top)
 }
 
 // The edge below this one if the next line stops at `end`, or none if that line isn't allowed.
@@ -35,9 +56,22 @@ spec fn edge_below(words: [Word], room: Length, edge: Edge, end: Int) -> Edge? {
 }
 
 spec fn comes_from(words: [Word], room: Length, drafts: [Draft], next: Draft) -> Bool {
-  any draft in drafts {
-    next.breaks == draft.breaks + [next.edge.end]
-      and edge_below(words, room, draft.edge, next.edge.end) == next.edge
+  any draft in drafts { is_below(words, room, draft, next) }
+}
+
+spec fn is_below(words: [Word], room: Length, draft: Draft, next: Draft) -> Bool {
+  next.breaks == draft.breaks + [next.edge.end]
+    and edge_below(words, room, draft.edge, next.edge.end) == next.edge
+    and next.slack == draft.slack + squared(room - next.edge.last_width)
+}
+
+// None of the drafts leads to the same edge in a better way.
+spec fn is_best_way(words: [Word], room: Length, drafts: [Draft], next: Draft) -> Bool {
+  every draft in drafts {
+    if edge_below(words, room, draft.edge, next.edge.end) == next.edge {
+      slack = draft.slack + squared(room - next.edge.last_width)
+      precedes(next.slack, next.breaks, slack, draft.breaks + [next.edge.end])
+    }
   }
 }
 
@@ -112,20 +146,36 @@ proof fn next_line(words: [Word], rooms: [Length], breaks: [Int], edge: Edge, en
   }
 }
 
+proof fn slack_grows(words: [Word], rooms: [Length], breaks: [Int], end: Int) {
+  require 1 <= breaks.size <= rooms.size
+  claim slack_of(words, rooms, breaks + [end])
+    == slack_of(words, rooms, breaks)
+      + squared(rooms[breaks.size - 1] - line_width(words, breaks[breaks.size - 1], end))
+}
+
+// Two ways to one edge end in the same line, so the lines above it decide between them.
+proof fn first_way_is_best(words: [Word], room: Length, drafts: [Draft], at: Int, next: Draft) {
+  require are_in_order(drafts), 0 <= at < drafts.size, is_below(words, room, drafts[at], next)
+  require every done in 0..at {
+    edge_below(words, room, drafts[done].edge, next.edge.end) != next.edge
+  }
+
+  claim is_best_way(words, room, drafts, next)
+}
+
 proof fn stay_sound(words: [Word], rooms: [Length], row: Int, drafts: [Draft], longer: [Draft]) {
   require 0 <= row < rooms.size, are_sound(words, rooms, row, drafts)
   require every next in longer { comes_from(words, rooms[row], drafts, next) }
   claim are_sound(words, rooms, row + 1, longer)
 
   prove every next in longer {
-    next.breaks.size == row + 2 and leads_to(words, rooms, next.breaks, next.edge)
+    next.breaks.size == row + 2
+      and leads_to(words, rooms, next.breaks, next.edge)
+      and next.slack == slack_of(words, rooms, next.breaks)
   } by {
-    end = next.edge.end
-    if drafts.first_where(
-      draft => next.breaks == draft.breaks + [end]
-        and edge_below(words, rooms[row], draft.edge, end) == next.edge
-    ) is some(above) {
-      next_line(words, rooms, above.breaks, above.edge, end)
+    if drafts.first_where(draft => is_below(words, rooms[row], draft, next)) is some(above) {
+      next_line(words, rooms, above.breaks, above.edge, next.edge.end)
+      slack_grows(words, rooms, above.breaks, next.edge.end)
     }
   }
 }
@@ -155,13 +205,28 @@ proof fn still_keeps_up(
     }
   }
 
+  require are_sound(words, rooms, row, drafts), are_sound(words, rooms, row + 1, longer)
+  require every next in longer { is_best_way(words, rooms[row], drafts, next) }
   claim keeps_up(words, rooms, row + 1, longer, rival)
 
   never_earlier(words, rooms, must_taper, rival, earliest, row + 1)
   top_never_dips(words, rival, row + 2)
-  if drafts.first_where(draft => leads_to(words, rooms, rival[..row + 1], draft.edge))
-      is some(above) {
-    next_line(words, rooms, rival[..row + 1], above.edge, rival[row + 1])
+  (top, end) = (rival[..row + 1], rival[row + 1])
+  prove rival[..row + 2] == top + [end]
+  if drafts.first_where(draft => stands_for(words, rooms, draft, top)) is some(above) {
+    next_line(words, rooms, top, above.edge, end)
+    slack_grows(words, rooms, top, end)
+    if longer.first_where(next => edge_below(words, rooms[row], above.edge, end) == next.edge)
+        is some(next) {
+      prove precedes(above.slack, above.breaks, slack_of(words, rooms, top), top)
+      added = squared(rooms[row] - line_width(words, rival[row], end))
+      prove precedes(next.slack, next.breaks, above.slack + added, above.breaks + [end])
+      prove slack_of(words, rooms, top + [end]) == slack_of(words, rooms, top) + added
+      prove if above.breaks <= top { above.breaks + [end] <= top + [end] }
+      order_is_transitive(next.breaks, above.breaks + [end], top + [end])
+      prove precedes(next.slack, next.breaks, slack_of(words, rooms, top + [end]), top + [end])
+      prove stands_for(words, rooms, next, top + [end])
+    }
   }
 }
 
@@ -173,9 +238,40 @@ proof fn some_draft_finishes(
   drafts: [Draft],
 ) {
   require solves(words, rooms, must_taper, rival), keeps_up(words, rooms, rooms.size, drafts, rival)
-  claim any draft in drafts { is_finished(words, must_taper, draft.edge) }
+  claim any draft in drafts {
+    is_finished(words, must_taper, draft.edge) and is_no_worse(words, rooms, draft.breaks, rival)
+  }
 
-  if drafts.first_where(draft => leads_to(words, rooms, rival, draft.edge)) is some(last) {
+  if drafts.first_where(draft => stands_for(words, rooms, draft, rival)) is some(last) {
     tapered_means_bulging(line_widths(words, rival), last.edge.trend)
   }
+}
+
+proof fn first_to_finish_is_best(
+  words: [Word],
+  rooms: [Length],
+  must_taper: Bool,
+  drafts: [Draft],
+  best: Int,
+) {
+  require are_sound(words, rooms, rooms.size, drafts), are_in_order(drafts), 0 <= best < drafts.size
+  require every at in 0..best { not is_finished(words, must_taper, drafts[at].edge) }
+  claim every rival: List<Int> {
+    every at in 0..drafts.size {
+      if is_finished(words, must_taper, drafts[at].edge)
+          and is_no_worse(words, rooms, drafts[at].breaks, rival) {
+        is_no_worse(words, rooms, drafts[best].breaks, rival)
+      }
+    }
+  } by {
+    if is_finished(words, must_taper, drafts[at].edge)
+        and is_no_worse(words, rooms, drafts[at].breaks, rival) {
+      prove precedes(drafts[best].slack, drafts[best].breaks, drafts[at].slack, drafts[at].breaks)
+      order_is_transitive(drafts[best].breaks, drafts[at].breaks, rival)
+    }
+  }
+}
+
+proof fn order_is_transitive(first: [Int], second: [Int], third: [Int]) {
+  claim if first <= second and second <= third { first <= third }
 }
