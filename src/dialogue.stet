@@ -1,6 +1,12 @@
 // Reads and writes dialogue. *Asterisks* mark emphasis, and \* and \\ are those characters
 // themselves.
 import ./font { Face, Glyph }
+import ./markup {
+  chars_of, ends_in_emphasis, ends_in_escape, ends_in_mark, glyphs_in, has_slip, is_well_marked,
+  words_in,
+}
+
+part proofs/dialogue
 
 pub type Word = List<Glyph> where it.size > 0
 
@@ -15,23 +21,34 @@ pub data BadMarkup { line_number: Int, mistake: Mistake }
 // Splits a speech at its spaces, tabs and line breaks. Emphasis may begin or end inside a word, and
 // may run over several.
 pub fn parse(text: Str) -> List<Word> {
-  var words = List<Word>()
-  var open_since: Int? = none  // The line on which the current emphasis began.
-  for index, line in text.lines() {
-    for marked in line.words() {
-      glyphs = read_word(marked, index + 1, edit open_since)
-      if not glyphs.is_empty() { words.push(glyphs) }
-    }
-  }
+  claim succeeds == is_well_marked(chars_of(text))
+  claim if succeeds { result == words_in(chars_of(text)) }
 
-  if open_since is some(line_number) { fail BadMarkup { line_number, mistake: :unclosed } }
+  glyphs = read_marks(text.char_list())
+  var words = List<Word>()
+  runs = glyphs.split_where(glyph => glyph.char is ' ' | '\t' | '\n' | '\r' | '\u{c}')
+  for at, run in runs {
+    invariant words == runs[..at].filter(word => word.size > 0)
+
+    if not run.is_empty() { words.push(copy run) }
+  }
 
   words
 }
 
-fn read_word(marked: Str, line_number: Int, edit open_since: Int?) -> List<Glyph> {
-  var glyphs = List<Glyph>(), is_escaped = false, follows_mark = false
-  for char in marked.chars {
+fn read_marks(chars: [Char]) -> List<Glyph> {
+  claim succeeds == is_well_marked(chars)
+  claim if succeeds { result == glyphs_in(chars) }
+
+  var glyphs = List<Glyph>(), line_number = 1, is_escaped = false, follows_mark = false
+  var open_since: Int? = none  // The line on which the current emphasis began.
+  for at, char in chars {
+    invariant glyphs == glyphs_in(chars[..at]) and not has_slip(chars[..at])
+    invariant is_escaped == ends_in_escape(chars[..at])
+      and follows_mark == ends_in_mark(chars[..at])
+    invariant (open_since is not none) == ends_in_emphasis(chars[..at])
+
+    proof slips_stay(chars, at + 1)
     if is_escaped and char is not '*' | '\\' {
       fail BadMarkup { line_number, mistake: :bad_escape }
     }
@@ -47,9 +64,11 @@ fn read_word(marked: Str, line_number: Int, edit open_since: Int?) -> List<Glyph
     }
 
     follows_mark = is_mark
+    if char == '\n' { line_number += 1 }
   }
 
   if is_escaped { fail BadMarkup { line_number, mistake: :bad_escape } }
+  if open_since is some(opened) { fail BadMarkup { line_number: opened, mistake: :unclosed } }
 
   glyphs
 }

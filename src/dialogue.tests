@@ -27,6 +27,12 @@ test "bad markup is reported with its line" {
   expect parse("*a*\nb *c\nd") fails BadMarkup { line_number: 2, mistake: :unclosed }
   expect parse("**a**") fails BadMarkup { line_number: 1, mistake: :doubled }
   expect parse(each(`a\b`, `a\ b`, `a\`)) fails BadMarkup { line_number: 1, mistake: :bad_escape }
+  expect parse("a\r\n\nb\\\nc") fails BadMarkup { line_number: 3, mistake: :bad_escape }
+  expect parse("*a\n b**\n") fails BadMarkup { line_number: 2, mistake: :doubled }
+}
+
+test "a zero-width no-break space is a character, even at the start of a line" {
+  expect sketch("\u{feff}a\n\u{feff}b") == ["\u{feff}a", "\u{feff}b"]
 }
 
 test "each written line carries its own marks" {
