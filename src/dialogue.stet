@@ -2,8 +2,8 @@
 // themselves.
 import ./font { Face, Glyph }
 import ./markup {
-  chars_of, ends_in_emphasis, ends_in_escape, ends_in_mark, glyphs_in, has_slip, is_well_marked,
-  words_in,
+  chars_of, ends_in_emphasis, ends_in_escape, ends_in_mark, glyphs_in, has_slip, is_gap,
+  is_well_marked, words_in,
 }
 
 part proofs/dialogue
@@ -22,7 +22,7 @@ pub data BadMarkup { line_number: Int, mistake: Mistake }
 // may run over several.
 pub fn parse(text: Str) -> List<Word> {
   claim succeeds == is_well_marked(chars_of(text))
-  claim if succeeds { result == words_in(chars_of(text)) }
+  claim if succeeds { result == words_in(chars_of(text)) and are_unbroken(result) }
 
   glyphs = read_marks(text.char_list())
   var words = List<Word>()
@@ -95,25 +95,63 @@ pub fn space_between(left: Word, right: Word) -> Glyph {
   Glyph { char: ' ', face: if is_emphasized { :emphasized } else { :regular } }
 }
 
+// No word has a space, a tab or a line break inside it.
+pub spec fn are_unbroken(words: [Word]) -> Bool {
+  every word in words {
+    every glyph in word { not is_gap(glyph) }
+  }
+}
+
+// The line opens and closes its own emphasis, and has just these words and the spaces between them.
+pub spec fn spells(line: Str, words: [Word]) -> Bool {
+  is_well_marked(chars_of(line)) and glyphs_in(chars_of(line)) == spaced(words)
+}
+
+// Whoever reads such a line gets the same words back, each whole and with its emphasis.
+pub proof fn line_reads_back(line: Str, words: [Word]) {
+  require spells(line, words), are_unbroken(words)
+  claim words_in(chars_of(line)) == words
+
+  if words.size > 0 { spaces_part_words(words) }
+}
+
 // Writes words as one line, which opens and closes its own emphasis.
 pub fn write_line(words: [Word]) -> Text {
+  claim spells(result, words)
+
   var line = "", face = Face.regular
   for at, word in words {
+    invariant is_written(chars_of(line), face, spaced(words[..at]))
+
     if at > 0 {
       write_glyph(edit line, edit face, space_between(words[at - 1], word))
     }
 
-    for glyph in word { write_glyph(edit line, edit face, glyph) }
+    spec before = glyphs_in(chars_of(line))
+    for done, glyph in word {
+      invariant is_written(chars_of(line), face, before + word[..done])
+
+      write_glyph(edit line, edit face, glyph)
+    }
   }
 
-  if face == :emphasized { line.push('*') }
+  if face == :emphasized { write_char(edit line, '*') }
 
   line
 }
 
 fn write_glyph(edit line: Text, edit face: Face, glyph: Glyph) {
-  if glyph.face != face { line.push('*') }
-  if glyph.char is '*' | '\\' { line.push('\\') }
-  line.push_char(glyph.char)
+  proved require is_written(chars_of(line), face, glyphs_in(chars_of(line)))
+  claim is_written(chars_of(line), face, glyphs_in(chars_of(old line)) + [glyph])
+
+  if glyph.face != face { write_char(edit line, '*') }
+  if glyph.char is '*' | '\\' { write_char(edit line, '\\') }
+  write_char(edit line, glyph.char)
   face = glyph.face
+}
+
+fn write_char(edit line: Text, char: Char) {
+  claim chars_of(line) == chars_of(old line) + [char]
+
+  line.push_char(char)
 }
