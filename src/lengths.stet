@@ -22,3 +22,12 @@ test "a length has up to three decimal places, and isn't rounded" {
 }
 
 test "a length reads back as it was shown" (length: Length) { expect parse(show(length)) == length }
+
+test "every fraction is shown exactly, with no zero at its end" {
+  whole = each(0, 7, 10, 100, 999_999)
+  for fraction in 1..1000 {
+    expect show(1000 * whole + fraction) == "{whole}.{fraction.zero_pad(3).trim_end_chars("0")}"
+  }
+
+  expect show(1000 * whole) == "{whole}"
+}
