@@ -45,6 +45,14 @@ pub spec fn wins_ties(words: [Word], style: Style, breaks: [Int], balloon: Oval)
   }
 }
 
+// The layout is allowed, no lower balloon would do, and it wins any tie.
+pub spec fn is_best(words: [Word], style: Style, layout: Layout) -> Bool {
+  is_allowed(words, style, layout.breaks, layout.balloon)
+    and has_proportions(layout.balloon, style.ratio)
+    and is_too_small(words, style, layout.balloon.height - 1)
+    and wins_ties(words, style, layout.breaks, layout.balloon)
+}
+
 // Being too brief never excuses a speech that has some way to taper.
 pub proof fn brief_speech_cannot_taper(words: [Word], breaks: [Int]) {
   require are_breaks(words, breaks), is_too_brief(words)
@@ -70,10 +78,7 @@ pub proof fn text_never_spills(words: [Word], style: Style, breaks: [Int], ballo
 // Returns none if even the largest balloon is too small.
 pub fn fit(ruler: Ruler, style: Style) -> Layout? {
   claim match result {
-    some(layout) => is_allowed(ruler.words, style, layout.breaks, layout.balloon)
-      and has_proportions(layout.balloon, style.ratio)
-      and is_too_small(ruler.words, style, layout.balloon.height - 1)
-      and wins_ties(ruler.words, style, layout.breaks, layout.balloon)
+    some(layout) => is_best(ruler.words, style, layout)
     none => is_too_small(ruler.words, style, max_length)
   }
 

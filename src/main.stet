@@ -3,13 +3,11 @@ import cli
 import io
 import system
 import ./dialogue
-import ./fitting
 import ./font { Font }
 import ./lengths { Units }
+import ./lettering { is_lettering }
 import ./measuring
 import ./oval { Ratio, Style }
-import ./report
-import ./ruler { Ruler }
 
 // Breaks one speech into centered lines for the smallest oval balloon. Mark emphasis with
 // *asterisks*. All lengths are in the same unit as the character widths.
@@ -54,6 +52,24 @@ fn complain(exit_code: u8, message: Str) -> u8 {
 }
 
 fn run(options: Options) {
+  // All that's printed is the lettering of the speech that was read, in the font that was read and
+  // the style that the options give.
+  claim if succeeds {
+    any read_font returned hand {
+      any read_speech returned speech {
+        any style: Style {
+          style.line_height == options.line_height.units
+            and style.padding == options.padding.units
+            and style.ratio == options.ratio
+            and io.printed() is some(output)
+            and is_lettering(output, speech, hand, style, options.show_widths)
+        }
+      }
+    }
+  }
+
+  claim if fails :bad_input(_) | :unreadable(_) { io.printed() == "" }
+
   style = Style {
     line_height: options.line_height.units,
     padding: options.padding.units,
@@ -61,12 +77,16 @@ fn run(options: Options) {
   }
 
   hand = read_font(options.widths.path())
-  words = read_speech(options.speech?.path())
-  ruler = Ruler(measuring.measure(words, hand) catch missing { fail no_widths(missing.glyphs) })
-  layout = fitting.fit(ruler, style)
-    else fail Failure.bad_input("the balloon would be more than 1000000 units wide or high")
+  speech = read_speech(options.speech?.path())
+  report = lettering.letter(speech, hand, style, options.show_widths) catch e {
+    fail Failure.bad_input(match e {
+      dialogue.BadMarkup(bad) => "line {bad.line_number} of the speech: {bad.mistake.message}"
+      measuring.MissingWidths(missing) => no_widths(missing.glyphs)
+      lettering.Refusal(refusal) => refusal.message
+    })
+  }
 
-  io.with_stdout(add => add(report.text(words, ruler, layout, options.show_widths))) catch e {
+  io.with_stdout(add => add(report)) catch e {
     fail Failure.output_lost("the output is incomplete: {e}")
   }
 }
@@ -77,15 +97,7 @@ fn read_font(path: Path) -> Font {
   }
 }
 
-fn read_speech(path: Path?) -> List<dialogue.Word> {
-  words = dialogue.parse(read_text(path, "the speech")) catch dialogue.BadMarkup(bad) {
-    fail Failure.bad_input("line {bad.line_number} of the speech: {bad.mistake.message}")
-  }
-
-  if words.is_empty() { fail Failure.bad_input("the speech has no words") }
-
-  words
-}
+fn read_speech(path: Path?) -> Text { read_text(path, "the speech") }
 
 // Reads a file, or standard input if there's none, without the byte-order mark that some editors
 // add.
@@ -98,7 +110,7 @@ fn read_text(path: Path?, what: Str) -> Text {
   text.trim_prefix("\u{feff}")
 }
 
-fn no_widths(glyphs: [font.Glyph]) -> Failure {
+fn no_widths(glyphs: [font.Glyph]) -> Text {
   names = glyphs.map(glyph => "{font.name_of(glyph.char)} ({glyph.face.name})")
-  :bad_input("no width was given for {names.join(", ")}")
+  "no width was given for {names.join(", ")}"
 }

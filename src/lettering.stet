@@ -1,0 +1,79 @@
+// The whole job, from the text of a speech to the text of the report. Its claims join up those of
+// each stage.
+import ./dialogue { BadMarkup, spaced }
+import ./fitting { Layout, is_best, is_too_small }
+import ./font { Font }
+import ./lengths { max_length }
+import ./markup { chars_of, is_well_marked, words_in }
+import ./measuring { MissingWidths, are_measures, has_all, lacking }
+import ./oval { Style }
+import ./report
+import ./ruler { Ruler }
+
+pub table Refusal | message: Str {
+  no_words        | "the speech has no words"
+  too_large       | "the balloon would be more than 1000000 units wide or high"
+}
+
+// The speech has these words, and the font gives every one of them these measures.
+pub spec fn is_measured(
+  speech: Str,
+  font: Font,
+  words: [dialogue.Word],
+  measured: [ruler.Word],
+) -> Bool {
+  is_well_marked(chars_of(speech))
+    and words == words_in(chars_of(speech))
+    and has_all(spaced(words), font)
+    and are_measures(measured, words, font)
+}
+
+// The output shows the speech's own words in their best layout.
+pub spec fn is_lettering(
+  output: [u8],
+  speech: Str,
+  font: Font,
+  style: Style,
+  show_widths: Bool,
+) -> Bool {
+  any words: List<dialogue.Word> {
+    any measured: List<ruler.Word> {
+      any layout: Layout {
+        is_measured(speech, font, words, measured)
+          and is_best(measured, style, layout)
+          and report.shows(output, words, measured, layout, show_widths)
+      }
+    }
+  }
+}
+
+pub fn letter(speech: Str, font: Font, style: Style, show_widths: Bool) -> Text
+    fails BadMarkup | MissingWidths | Refusal {
+  claim if succeeds { is_lettering(result, speech, font, style, show_widths) }
+
+  // Each refusal has its cause, so a speech that has none of them is lettered.
+  claim (fails BadMarkup(_)) == not is_well_marked(chars_of(speech))
+  claim if fails Refusal.no_words { words_in(chars_of(speech)).is_empty() }
+  claim if fails MissingWidths(missing) {
+    any words: List<dialogue.Word> {
+      words == words_in(chars_of(speech))
+        and missing.glyphs == lacking(spaced(words), font)
+        and missing.glyphs.size > 0
+    }
+  }
+
+  claim if fails Refusal.too_large {
+    any words: List<dialogue.Word> {
+      any measured: List<ruler.Word> {
+        is_measured(speech, font, words, measured) and is_too_small(measured, style, max_length)
+      }
+    }
+  }
+
+  words = dialogue.parse(speech)
+  if words.is_empty() { fail Refusal.no_words }
+
+  ruler = Ruler(measuring.measure(words, font))
+  layout = fitting.fit(ruler, style) else fail Refusal.too_large
+  report.text(words, ruler, layout, show_widths)
+}
