@@ -21,19 +21,73 @@ pub data BadLine { line_number: Int, mistake: Mistake }
 
 pub fn Font.width(self, glyph: Glyph) -> Length? { @widths.get(glyph) }
 
-pub fn parse(text: Str) -> Font {
-  var font = Font { widths: Map() }
+// The width that a row of the file gives this glyph: the second column for regular type, and the
+// third for emphasized.
+spec fn width_in(columns: [Str], glyph: Glyph) -> Length? {
+  name = try columns.first()
+  if char_named(name) != glyph.char { return none }
+  lengths.parse(try columns.get(if glyph.face == :regular { 1 } else { 2 }))
+}
+
+// The font has every width that the rows give, and no other.
+spec fn has_just(font: Font, rows: [Row]) -> Bool {
+  every glyph: Glyph {
+    (every row in rows {
+      if width_in(row.columns, glyph) is some(width) { font.width(glyph) == width }
+    })
+      and (font.width(glyph) is none
+        or any row in rows { width_in(row.columns, glyph) is not none })
+  }
+}
+
+// A line that isn't blank or a comment.
+type Row { line_number: Int, columns: List<Str> }
+
+fn rows_of(text: Str) -> List<Row> {
+  var rows = List<Row>()
   for index, line in text.lines() {
     if line.is_blank() or line.trim().starts_with("//") { continue }
-    font.add_row(line.words().list()) catch mistake {
-      fail BadLine { line_number: index + 1, mistake }
+    rows.push(Row { line_number: index + 1, columns: line.words().list() })
+  }
+
+  rows
+}
+
+pub fn parse(text: Str) -> Font {
+  claim if succeeds { has_just(result, rows_of(text)) }
+
+  rows = rows_of(text)
+  var font = Font { widths: Map() }
+  for at, row in rows {
+    invariant has_just(font, rows[..at]) and has_regular_faces(font)
+
+    font.add_row(row.columns) catch mistake {
+      fail BadLine { line_number: row.line_number, mistake }
     }
   }
 
   font
 }
 
+// So a character that has no regular width hasn't been listed.
+spec fn has_regular_faces(font: Font) -> Bool {
+  every glyph: Glyph {
+    font.width(glyph) is none or font.width(Glyph { ..glyph, face: :regular }) is not none
+  }
+}
+
 fn Font.add_row(edit self, columns: [Str]) {
+  proved require has_regular_faces(self)
+  claim if succeeds { has_regular_faces(self) }
+  claim if succeeds {
+    every glyph: Glyph {
+      match width_in(columns, glyph) {
+        some(width) => (old self).width(glyph) is none and @width(glyph) == width
+        none => @width(glyph) == (old self).width(glyph)
+      }
+    }
+  }
+
   if not (2 <= columns.size <= 3) { fail Mistake.bad_columns }
   char = char_named(columns[0]) else fail Mistake.bad_character
   if @widths.has(Glyph { char, face: :regular }) { fail Mistake.repeated }
