@@ -26,6 +26,7 @@ test "a speech that's too brief to taper gets the smallest balloon with no dip" 
 
 test "a speech that's too large for any balloon has no layout" {
   expect fit(ruler_of([max_length], 0), round) is none
+  expect fit(Ruler([Word { width: 73_000_000 * max_length, space_after: 0 }]), round) is none
   expect fit(ruler_of([1], 0), Style { ..round, padding: max_length }) is none
   expect fit(ruler_of([max_length - 1], 0), round)?.balloon.width == max_length
 }

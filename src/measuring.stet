@@ -92,7 +92,7 @@ fn space_after(words: [dialogue.Word], at: Int) -> List<Glyph> {
 }
 
 // Adds up the widths that the font has, and notes the rest, so that one run can report them all.
-fn width_of(glyphs: [Glyph], font: Font, edit missing: Set<Glyph>) -> Size {
+fn width_of(glyphs: [Glyph], font: Font, edit missing: Set<Glyph>) -> ruler.Width {
   claim result == total_width(glyphs, font)
   claim missing.keys() == also_lacking((old missing).keys(), glyphs, font)
 

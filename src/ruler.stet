@@ -2,8 +2,11 @@
 
 part proofs/ruler
 
+// Any sum of characters' widths. It may be far too wide for a balloon, and even for a Size.
+pub type Width = Int where it >= 0
+
 // A word's own width, and that of the space after it. A space at the end of a line isn't counted.
-pub data Word { width: Size, space_after: Size }
+pub data Word { width: Width, space_after: Width }
 
 // The width of the line that has the words from `start` up to but not including `end`.
 pub spec fn line_width(words: [Word], start: Int, end: Int) -> Int {

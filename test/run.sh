@@ -15,6 +15,14 @@ echo 'AB' | "$PROGRAM" -w widths -l 6 -p 0 > out 2> err || code=$?
 [ ! -s out ]
 grep -qF 'no width was given for B (regular)' err
 
+# One word of 73 million letters, each as wide as can be, is refused like any other that's too large.
+echo 'A 1000000' > widest
+code=0
+head -c 73000000 /dev/zero | tr '\0' A | "$PROGRAM" -w widest -l 6 -p 0 > out 2> err || code=$?
+[ "$code" = 1 ]
+[ ! -s out ]
+grep -qF 'the balloon would be more than 1000000 units' err
+
 awk 'BEGIN {
   split("I A AW WAI IAWA WAIWA AAWIIW WWAIAIA", words, " ")
   for (count = 0; count < 2000; count++) {
