@@ -1,5 +1,5 @@
 // Finds the best line breaks for a stack whose lines each have a known room.
-import ./lengths { Length }
+import ./lengths { Length, max_length }
 import ./oval { squared }
 import ./ruler {
   Ruler, Word, are_breaks, are_top_breaks, line_width, line_widths, more_words_are_wider,
@@ -65,6 +65,7 @@ pub fn best_breaks(ruler: Ruler, rooms: [Length], must_taper: Bool) -> List<Int>
   for row, room in rooms {
     // Each draft is the top of a real layout, and each solution has a draft that keeps up with it.
     invariant are_sound(ruler.words, rooms, row, drafts) and are_in_order(drafts)
+    invariant are_in_range(ruler.words, drafts)
     invariant every rival: List<Int> {
       if solves(ruler.words, rooms, must_taper, rival) {
         keeps_up(ruler.words, rooms, row, drafts, rival)
@@ -128,8 +129,9 @@ fn earliest_start(ruler: Ruler, end: Int, room: Length) -> Int {
 // Puts each possible line below each draft, and keeps the best draft for each edge. Drafts come and
 // go in order of preference, so the first to reach an edge is its best.
 fn add_line(ruler: Ruler, drafts: [Draft], room: Length, earliest_end: Int) -> List<Draft> {
-  proved require are_in_order(drafts)
-  claim are_in_order(result)
+  proved require are_in_order(drafts) and are_in_range(ruler.words, drafts)
+  claim never panics
+  claim are_in_order(result) and are_in_range(ruler.words, result)
   claim every next in result { comes_from(ruler.words, room, drafts, next) }
   claim every next in result { is_best_way(ruler.words, room, drafts, next) }
   claim every draft in drafts {
@@ -140,6 +142,7 @@ fn add_line(ruler: Ruler, drafts: [Draft], room: Length, earliest_end: Int) -> L
 
   var reached = Set<Edge>(), longer = List<Draft>()
   for at, draft in drafts {
+    invariant are_in_range(ruler.words, longer)
     invariant every next in longer { comes_from(ruler.words, room, drafts, next) }
     invariant every next in longer { is_best_way(ruler.words, room, drafts, next) }
     invariant every edge in reached { has_edge(longer, edge) }
@@ -148,6 +151,7 @@ fn add_line(ruler: Ruler, drafts: [Draft], room: Length, earliest_end: Int) -> L
     }
 
     for end in max(draft.edge.end + 1, earliest_end)..ruler.words.size + 1 {
+      invariant are_in_range(ruler.words, longer)
       invariant every next in longer { comes_from(ruler.words, room, drafts, next) }
       invariant every next in longer { is_best_way(ruler.words, room, drafts, next) }
       invariant every edge in reached { has_edge(longer, edge) }

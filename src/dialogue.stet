@@ -21,6 +21,7 @@ pub data BadMarkup { line_number: Int, mistake: Mistake }
 // Splits a speech at its spaces, tabs and line breaks. Emphasis may begin or end inside a word, and
 // may run over several.
 pub fn parse(text: Str) -> List<Word> {
+  claim never panics
   claim succeeds == is_well_marked(chars_of(text))
   claim if succeeds { result == words_in(chars_of(text)) and are_unbroken(result) }
 

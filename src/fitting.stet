@@ -77,6 +77,8 @@ pub proof fn text_never_spills(words: [Word], style: Style, breaks: [Int], ballo
 
 // Returns none if even the largest balloon is too small.
 pub fn fit(ruler: Ruler, style: Style) -> Layout? {
+  claim never panics
+  claim terminates
   claim match result {
     some(layout) => is_best(ruler.words, style, layout)
     none => is_too_small(ruler.words, style, max_length)

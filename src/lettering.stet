@@ -49,6 +49,7 @@ pub spec fn is_lettering(
 
 pub fn letter(speech: Str, font: Font, style: Style, show_widths: Bool) -> Text
     fails BadMarkup | MissingWidths | Refusal {
+  claim terminates
   claim if succeeds { is_lettering(result, speech, font, style, show_widths) }
 
   // Each refusal has its cause, so a speech that has none of them is lettered.

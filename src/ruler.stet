@@ -50,6 +50,7 @@ pub type Ruler {
 }
   claim @offsets.size == @words.size
   claim every at in 0..@words.size { @offsets[at] == offset_of(@words, at) }
+  claim every at in 0..@words.size { 0 <= @offsets[at] <= Int.max_value() - @words[at].width }
 
 spec fn offset_of(words: [Word], at: Int) -> Int {
   words.first_items(max(at, 0)).sum(word => word.width + word.space_after)
@@ -70,6 +71,7 @@ pub fn Ruler.new(take words: List<Word>) -> Ruler {
 pub fn Ruler.width(self, start: Int, end: Int) -> Int {
   require 0 <= start < end <= @words.size
   claim result == line_width(@words, start, end)
+  claim never panics
 
   @offsets[end - 1] - @offsets[start] + @words[end - 1].width
 }

@@ -21,6 +21,14 @@ spec fn are_sound(words: [Word], rooms: [Length], rows: Int, drafts: [Draft]) ->
   }
 }
 
+// So another line can be measured and added to each without an overflow.
+spec fn are_in_range(words: [Word], drafts: [Draft]) -> Bool {
+  every draft in drafts {
+    0 <= draft.edge.end <= words.size
+      and 0 <= draft.slack <= draft.breaks.size * squared(max_length)
+  }
+}
+
 spec fn precedes(slack: Int, breaks: [Int], other_slack: Int, other_breaks: [Int]) -> Bool {
   slack < other_slack or (slack == other_slack and breaks <= other_breaks)
 }
