@@ -65,7 +65,6 @@ pub fn best_breaks(ruler: Ruler, rooms: [Length], must_taper: Bool) -> List<Int>
   for row, room in rooms {
     // Each draft is the top of a real layout, and each solution has a draft that keeps up with it.
     invariant are_sound(ruler.words, rooms, row, drafts) and are_in_order(drafts)
-    invariant are_in_range(ruler.words, drafts)
     invariant every rival: List<Int> {
       if solves(ruler.words, rooms, must_taper, rival) {
         keeps_up(ruler.words, rooms, row, drafts, rival)
@@ -144,6 +143,8 @@ fn add_line(ruler: Ruler, drafts: [Draft], room: Length, earliest_end: Int) -> L
   for at, draft in drafts {
     invariant are_in_range(ruler.words, longer)
     invariant every next in longer { comes_from(ruler.words, room, drafts, next) }
+
+    // No later draft could do better, so a kept one never has to be replaced.
     invariant every next in longer { is_best_way(ruler.words, room, drafts, next) }
     invariant every edge in reached { has_edge(longer, edge) }
     invariant every done in 0..at {
@@ -151,7 +152,6 @@ fn add_line(ruler: Ruler, drafts: [Draft], room: Length, earliest_end: Int) -> L
     }
 
     for end in max(draft.edge.end + 1, earliest_end)..ruler.words.size + 1 {
-      invariant are_in_range(ruler.words, longer)
       invariant every next in longer { comes_from(ruler.words, room, drafts, next) }
       invariant every next in longer { is_best_way(ruler.words, room, drafts, next) }
       invariant every edge in reached { has_edge(longer, edge) }
@@ -187,7 +187,6 @@ fn add_line(ruler: Ruler, drafts: [Draft], room: Length, earliest_end: Int) -> L
     }
   }
 
-  prove every next in longer { next.breaks.size == drafts[0].breaks.size + 1 }
   sort_best_first(edit longer)
   longer
 }

@@ -49,7 +49,6 @@ fn read_marks(chars: [Char]) -> List<Glyph> {
       and follows_mark == ends_in_mark(chars[..at])
     invariant (open_since is not none) == ends_in_emphasis(chars[..at])
 
-    proof slips_stay(chars, at + 1)
     if is_escaped and char is not '*' | '\\' {
       fail BadMarkup { line_number, mistake: :bad_escape }
     }
@@ -122,6 +121,7 @@ pub fn write_line(words: [Word]) -> Text {
 
   var line = "", face = Face.regular
   for at, word in words {
+    // The line so far reads back as the words so far, though its last emphasis may still be open.
     invariant is_written(chars_of(line), face, spaced(words[..at]))
 
     if at > 0 {

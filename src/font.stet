@@ -58,9 +58,7 @@ pub fn parse(text: Str) -> Font {
 
   rows = rows_of(text)
   var font = Font { widths: Map() }
-  for at, row in rows {
-    invariant has_just(font, rows[..at]) and has_regular_faces(font)
-
+  for row in rows {
     font.add_row(row.columns) catch mistake {
       fail BadLine { line_number: row.line_number, mistake }
     }

@@ -117,8 +117,6 @@ fn centered_rows(
 
   var rows = List<Row>()
   for at, line in lines {
-    invariant are_rows(rows, words, ruler.words, breaks[..at + 1], show_widths)
-
     spare = columns - unicode.display_width(line)
     width: Text? = if show_widths {
       lengths.show(ruler.width(breaks[at], breaks[at + 1]))

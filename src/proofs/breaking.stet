@@ -145,6 +145,7 @@ proof fn next_line(words: [Word], rooms: [Length], breaks: [Int], edge: Edge, en
     none => not never_dips(line_widths(words, breaks + [end]))
   }
 
+  // The lines above keep their widths.
   one_more_line(words, breaks, end)
 
   // The trend and the last width are all that we need to know of the lines above.
@@ -229,11 +230,7 @@ proof fn still_keeps_up(
       prove precedes(above.slack, above.breaks, slack_of(words, rooms, top), top)
       added = squared(rooms[row] - line_width(words, rival[row], end))
       prove precedes(next.slack, next.breaks, above.slack + added, above.breaks + [end])
-      prove slack_of(words, rooms, top + [end]) == slack_of(words, rooms, top) + added
-      prove if above.breaks <= top { above.breaks + [end] <= top + [end] }
       order_is_transitive(next.breaks, above.breaks + [end], top + [end])
-      prove precedes(next.slack, next.breaks, slack_of(words, rooms, top + [end]), top + [end])
-      prove stands_for(words, rooms, next, top + [end])
     }
   }
 }
@@ -275,7 +272,6 @@ proof fn first_to_finish_is_best(
     if is_finished(words, must_taper, drafts[at].edge)
         and is_no_worse(words, rooms, drafts[at].breaks, rival) {
       prove precedes(drafts[best].slack, drafts[best].breaks, drafts[at].slack, drafts[at].breaks)
-      order_is_transitive(drafts[best].breaks, drafts[at].breaks, rival)
     }
   }
 }

@@ -1,10 +1,5 @@
 part of dialogue
 
-proof fn slips_stay(chars: [Char], count: Int) {
-  require 0 <= count <= chars.size
-  claim if has_slip(chars[..count]) { has_slip(chars) }
-}
-
 // A line so far, which has these glyphs and is ready for another. It has been left in this face.
 spec fn is_written(chars: [Char], face: Face, glyphs: [Glyph]) -> Bool {
   not (has_slip(chars) or ends_in_escape(chars) or ends_in_mark(chars))
