@@ -91,6 +91,16 @@ test "a mistake in the speech or the widths exits with 1" with scenarios {
   })
 }
 
+test "a long list of missing widths isn't cut short" with scenarios {
+  ideographs =
+    List.filled_by(2000, at => "{Char.of(u32(0x4e00 + at)) else panic("it's a character")}")
+  names = ideographs.map(ideograph => "{ideograph} (emphasized)")
+  with_tool(() => {
+    expect run_command(usual, input: "*{ideographs.join("")}*")
+      == refusal(1, "no width was given for {names.join(", ")}")
+  })
+}
+
 test "a file that can't be read exits with 2" with scenarios {
   with_tool(() => {
     expect run_command("{usual} x")

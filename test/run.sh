@@ -15,6 +15,13 @@ echo 'AB' | "$PROGRAM" -w widths -l 6 -p 0 > out 2> err || code=$?
 [ ! -s out ]
 grep -qF 'no width was given for B (regular)' err
 
+if [ -w /dev/full ]; then
+  code=0
+  echo 'A' | "$PROGRAM" -w widths -l 6 -p 0 > /dev/full 2> err || code=$?
+  [ "$code" = 3 ]
+  grep -qF 'the output is incomplete' err
+fi
+
 # One word of 73 million letters, each as wide as can be, is refused like any other that's too large.
 echo 'A 1000000' > widest
 code=0
