@@ -17,7 +17,8 @@
 3. The top and bottom lines are shorter than the widest, unless no breaks can make them so.
 4. Every corner of every line is inside the padded oval, at the size that's printed.
 5. No other breaks that keep this silhouette fit a smaller balloon of my proportions.
-6. A character that I gave no width for is reported, and never guessed at.
+6. A character that I gave no width for is reported, and never guessed at. The report names just the
+   missing characters, each in the face that's missing.
 
 ## Other rules that a user would notice
 
@@ -30,4 +31,7 @@
 - `**`, an emphasis that's never closed and a backslash before anything but `*` or `\` are refused.
 - A character that's listed twice in the widths is refused, and so is a length with a fourth decimal
   place, which is never rounded.
-- Both inputs have to be UTF-8. A byte-order mark is ignored.
+- In a speech, a carriage return or a form feed ends a word too, but only a line feed counts toward the
+  line number in a message.
+- Both inputs have to be UTF-8. A byte-order mark at the start is ignored. Anywhere else in a speech,
+  U+FEFF is a character that needs a width.

@@ -56,20 +56,42 @@ option or an unreadable file, and 3 if the output couldn't be written.
 
 ## What's proved, and what's tested
 
-Proved, for any words and widths once they've been read (src/fitting.stet and src/measuring.stet):
+Proved, for any speech, widths and options, from the speech's text to standard output (start at
+src/lettering.stet):
 
-- The breaks put every word on exactly one line, in order.
-- The lines never narrow and then widen again. Some line is wider than both the top and the bottom
-  line, unless no breaks could do that.
-- Every corner of every line is in or on the padded oval, and the balloon has your proportions.
-- No breaks that meet those rules fit a lower balloon of those proportions. A speech is refused as too
-  large only if no balloon up to the limit holds it.
-- A word's width is the sum of its characters' widths, and measuring fails exactly when one is missing.
+- **Words.** The speech is read by the rules above for marks, escapes and gaps, which src/markup.stet
+  spells out. Read by the same rules, the printed lines give every word once, whole, in order and with
+  its emphasis. The output is those lines, their widths if you ask, and the size, with nothing else.
+- **Widths.** The program has every width that a row of your file gives, in that character and face,
+  and no other. A line's width is the sum of its characters' and spaces' widths, and a space is
+  emphasized exactly when the characters on both sides are.
+- **Missing widths.** A speech that needs a width you didn't give gets no balloon. The list has just
+  the missing characters, each in the face that's missing, once and in the order that they appear.
+- **Shape.** The lines never narrow and then widen again. Some line is wider than both the top and the
+  bottom line, unless no breaks could do that.
+- **Fit.** Every corner of every line is in or on the padded oval, and the balloon has your proportions.
+- **Size.** No breaks that meet those rules fit a lower balloon of those proportions.
+- **Ties** are settled in the order above, for a speech of any length.
+- **Refusals.** Once both files are read, a speech is refused only if it breaks a rule for marks, has no
+  words, lacks a width or fits no balloon up to the limit. A refusal prints nothing on standard output.
+- Reading the marks and searching for the balloon never panic. Those steps, measuring and writing the
+  report always come to an end, though there's no limit on how long that takes.
 
-Only tested: reading the options, the widths and the emphasis marks, which spaces are emphasized, the
-list of missing widths, printing the lines and the size, and settling ties. The tests compare whole
-layouts with a fitter that tries every possible set of breaks. That the program always finishes without
-a panic isn't proved either.
+The proofs stop at these jobs, which are only tested:
+
+- Reading the options and the two files, including the check for UTF-8 and the byte-order mark.
+- Splitting the widths file into rows and columns, reading a character's name, and which files are refused.
+- Reading a number, and writing a length's digits. It's proved which lengths are printed.
+- How many spaces center each line in the terminal.
+- The exit codes and the messages: their wording, their line numbers, which mistake they name, and how
+  the list of missing widths is written out.
+
+The tests compare whole layouts with a fitter that tries every set of breaks on up to 12 words, and with
+one that ranks every layout that fits on 25 to 40. They also compare all that the command prints with a
+model's output, on drawn speeches, widths files and options.
+
+That the other steps never panic isn't proved. Sums of widths are checked for overflow as the program
+runs, which would stop it at a speech of over nine billion characters.
 
 At 3:2, an ordinary speech of 200 words takes a few milliseconds, 2,000 words a third of a second and
 5,000 about 15 s. Hundreds of words in a very tall balloon, or with one enormous word, can take from
