@@ -73,7 +73,7 @@ src/lettering.stet):
 - **Size.** No breaks that meet those rules fit a lower balloon of those proportions.
 - **Ties** are settled in the order above, for a speech of any length.
 - **Refusals.** Once both files are read, a speech is refused only if it breaks a rule for marks, has no
-  words, lacks a width or fits no balloon up to the limit. A refusal prints nothing on standard output.
+  words, lacks a width or fits no balloon up to the limit. No part of a balloon is printed before that.
 - Reading the marks and searching for the balloon never panic. Those steps, measuring and writing the
   report always come to an end, though there's no limit on how long that takes.
 

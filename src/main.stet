@@ -70,6 +70,11 @@ fn run(options: Options) {
 
   claim if fails :bad_input(_) | :unreadable(_) { io.printed() == "" }
 
+  // A speech that was read and lettered is printed, unless that itself fails.
+  claim if fails :bad_input(_) | :unreadable(_) {
+    read_font failed _ or read_speech failed _ or lettering.letter failed _
+  }
+
   style = Style {
     line_height: options.line_height.units,
     padding: options.padding.units,
