@@ -91,6 +91,14 @@ test "a mistake in the speech or the widths exits with 1" with scenarios {
   })
 }
 
+test "a row for U+FEFF after the byte-order mark gives no other character a width" with scenarios {
+  with_tool(() => {
+    write_file("marked", "\u{feff}\u{feff} 1 2\n")
+    expect run_command("-w marked -l 9 -p 4", input: "1")
+      == refusal(1, "no width was given for 1 (regular)")
+  })
+}
+
 test "a long list of missing widths isn't cut short" with scenarios {
   ideographs =
     List.filled_by(2000, at => "{Char.of(u32(0x4e00 + at)) else panic("it's a character")}")
