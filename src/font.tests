@@ -37,3 +37,12 @@ test "an invisible character is named by its code" {
 test "a character's name can be pasted into the file" (char: Char) {
   expect widths_of(parse("{name_of(char)} 1 2"), char) == [1000, 2000]
 }
+
+test "any character that doesn't part columns can be listed as itself, on any row" {
+  above = each("", "space 3 4\n", "// My hand\r\n")
+  for code in 0..0x1_0100 {
+    char = Char.of(u32(code)) else continue
+    if char is ' ' | '\t' | '\n' | '\r' | '\u{c}' { continue }
+    expect widths_of(parse("{above}{char} 1 2"), char) == [1000, 2000]
+  }
+}
