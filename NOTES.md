@@ -33,5 +33,5 @@
   place, which is never rounded.
 - In a speech, a carriage return or a form feed ends a word too, but only a line feed counts toward the
   line number in a message.
-- Both inputs have to be UTF-8. A byte-order mark at the start is ignored. Anywhere else in a speech,
-  U+FEFF is a character that needs a width.
+- Both inputs have to be UTF-8. A byte-order mark at the start is ignored. Anywhere else, U+FEFF is
+  a character like any other.

@@ -45,7 +45,9 @@ type Row { line_number: Int, columns: List<Str> }
 
 fn rows_of(text: Str) -> List<Row> {
   var rows = List<Row>()
-  for index, line in text.lines() {
+
+  // `lines` would drop a U+FEFF at the start, but the caller has taken off the byte-order mark.
+  for index, line in text.split('\n').list() {
     if line.is_blank() or line.trim().starts_with("//") { continue }
     rows.push(Row { line_number: index + 1, columns: line.words().list() })
   }
