@@ -126,6 +126,16 @@ test "a missing or impossible option exits with 2" with scenarios {
   })
 }
 
+test "a ratio with a fourth decimal place is told the limit" with scenarios {
+  with_tool(() => {
+    expect run_command("{usual} -r 1.3333", input: "OH") == refusal(
+      2,
+      "--ratio has to be two numbers such as 3:2, or one such as 1.5, each from 0.001 to 1000000"
+        + " with at most 3 decimal places (see --help)",
+    )
+  })
+}
+
 // In the generated speeches, a word is some letters I or W, and each letter may be emphasized.
 type Letter { is_wide: Bool, is_emphasized: Bool }
 type Spelling = List<Letter> where 1 <= it.size <= 6
