@@ -136,6 +136,26 @@ test "a ratio with a fourth decimal place is told the limit" with scenarios {
   })
 }
 
+test "wherever a number is refused, the message names the limit that it broke" with scenarios {
+  (number, limit) = each(("1.0001", "decimal places"), ("1000000.001", "1000000"))
+  options = each(
+    "-w hand -l {number} -p 4",
+    "-w hand -l 9 -p {number}",
+    "{usual} -r {number}",
+    "{usual} -r {number}:2",
+    "{usual} -r 3:{number}",
+    "-w regular -l 9 -p 4",
+    "-w emphasized -l 9 -p 4",
+  )
+  with_tool(() => {
+    write_file("regular", "A {number} 1")
+    write_file("emphasized", "A 1 {number}")
+    result = run_command(options, input: "A")
+    expect result.exit_code != 0 and result.stdout == ""
+    expect result.stderr.contains(limit)
+  })
+}
+
 // In the generated speeches, a word is some letters I or W, and each letter may be emphasized.
 type Letter { is_wide: Bool, is_emphasized: Bool }
 type Spelling = List<Letter> where 1 <= it.size <= 6
