@@ -20,8 +20,9 @@ to its height, as in `3:2` (the default) or `1.5`. `--padding` is taken off each
 which leaves the padded oval that holds the lines. A terminal can't show your widths, so
 `--show-widths` prints each line's beside it.
 
-Use any one unit for all lengths, with up to three decimal places. The balloon's height is the least
-that works, to a thousandth, and its width is rounded up to a thousandth. Neither can be over 1,000,000.
+Use any one unit for all lengths. Every number, the ratio's too, can have up to three decimal places and
+be up to 1,000,000. The balloon's height is the least that works, to a thousandth, and its width is
+rounded up to a thousandth. Neither can be over 1,000,000.
 
 ## The speech
 
