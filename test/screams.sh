@@ -1,0 +1,28 @@
+#!/bin/sh
+# Runs the built program, $PROGRAM, on speeches whose balloon is decided by their shape. Such a
+# balloon has room to spare, so there are a great many ways to break the lines.
+set -eu
+
+printf 'space 2.6\nI 2.2\nA 5.6\nW 7.6\n' > widths
+
+# Fits 160 words, with a scream of 80 letters as word number $1. The other arguments are options.
+fit() {
+  awk -v scream="$1" 'BEGIN {
+    split("I A AW WAI IAWA WAIWA AAWIIW WWAIAIA", words, " ")
+    for (count = 1; count <= 160; count++) {
+      seed = (seed * 75 + 74) % 65537
+      word = words[seed % 8 + 1]
+      while (count == scream && length(word) < 80) word = word "A"
+      print word
+    }
+  }' > speech
+  echo "scream at word $*"
+  shift
+
+  # The limit is in seconds of processor time, so a busy machine doesn't fail it.
+  (ulimit -t 10 && "$PROGRAM" speech -w widths -p 4 "$@" > out)
+  sed '/^$/,$d' out | tr -s ' ' '\n' | sed '/^$/d' | diff speech -
+  tail -n 1 out | grep -q '^balloon: [0-9.]* wide, [0-9.]* high$'
+}
+
+fit 160 -l 9 -r 1:3
