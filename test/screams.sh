@@ -25,4 +25,11 @@ fit() {
   tail -n 1 out | grep -q '^balloon: [0-9.]* wide, [0-9.]* high$'
 }
 
-fit 160 -l 9 -r 1:3
+# Word 0 is no scream at all. A line height of 0.1 is what a mix-up of units gives.
+for at in 0 1 2 80 159 160; do
+  for ratio in 3:1 3:2 1:3 1:20; do
+    fit "$at" -l 9 -r "$ratio"
+  done
+
+  fit "$at" -l 0.1
+done
