@@ -94,6 +94,6 @@ model's output, on drawn speeches, widths files and options.
 That the other steps never panic isn't proved. Sums of widths are checked for overflow as the program
 runs, which would stop it at a speech of over nine billion characters.
 
-At 3:2, an ordinary speech of 200 words takes a few milliseconds, 2,000 words a third of a second and
-5,000 about 15 s. Hundreds of words in a very tall balloon, or with one enormous word, can take from
-seconds to minutes.
+Time grows much faster than the speech does. At 3:2, an ordinary speech of 200 words takes 10 ms, 2,000
+words under half a second, 5,000 about 3 s and 10,000 half a minute. In a very tall balloon, or with one
+enormous word, 100 words can take most of a second, 200 a few seconds and 1,000 most of a minute.

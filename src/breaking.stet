@@ -7,7 +7,7 @@ import ./ruler {
 }
 import ./shape { Trend, bulges, has_trend, never_dips, tapered_means_bulging, trend_follows }
 
-part proofs/breaking
+part outlook, proofs/breaking, proofs/outlook
 
 // The breaks put some words on every line, stay within the rooms and keep the silhouette.
 pub spec fn solves(words: [Word], rooms: [Length], must_taper: Bool, breaks: [Int]) -> Bool {
@@ -58,7 +58,7 @@ pub fn best_breaks(ruler: Ruler, rooms: [Length], must_taper: Bool) -> List<Int>
     never_earlier(ruler.words, rooms, must_taper, rival, earliest, 0)
   }
 
-  if earliest[0] > 0 { return none }
+  if earliest[0] > 0 or is_hopeless(ruler, rooms, must_taper, earliest) { return none }
 
   blank = Draft { breaks: [0], edge: Edge { end: 0, last_width: 0, trend: :level }, slack: 0 }
   var drafts: List<Draft> = [blank]

@@ -1,3 +1,4 @@
+import random
 import ./helpers { ruler_of }
 
 test "lines stay within their rooms" {
@@ -24,4 +25,16 @@ test "a wedge will do only if the speech needn't taper" {
 test "the unused room is shared evenly, and the earlier break wins a tie" {
   expect best_breaks(ruler_of([1, 1, 1, 1, 1, 1, 1], 0), [4, 5, 4], true) == [0, 2, 5, 7]
   expect best_breaks(ruler_of([1, 1, 1, 1, 1, 1], 0), [3, 4, 3], true) == [0, 1, 4, 6]
+}
+
+// The claim on `is_hopeless` would let it always say false, which would only make the search slow.
+test "the full search is only run on rooms that have a solution" (seed: u64) {
+  var rng = random.new(seed)
+  for _ in 0..50 {
+    ruler = ruler_of(List.filled_by(1 + rng.below(16), _ => rng.below(7)), rng.below(3))
+    rooms = List.filled_by<Length>(1 + rng.below(8), _ => rng.below(40))
+    must_taper = rng.below(2) == 0
+    expect is_hopeless(ruler, rooms, must_taper, earliest_breaks(ruler, rooms))
+      == (best_breaks(ruler, rooms, must_taper) is none)
+  }
 }
