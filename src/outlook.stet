@@ -41,7 +41,6 @@ fn is_hopeless(ruler: Ruler, rooms: [Length], must_taper: Bool, earliest: [Int])
   var outlook = Outlook(ruler)
   outlook.add(Edge { end: 0, last_width: 0, trend: :level })
   for row, room in rooms {
-    invariant outlook.spans.size == ruler.words.size + 1
     invariant every rival: List<Int> {
       if solves(ruler.words, rooms, must_taper, rival) {
         foresees(ruler.words, rooms, row, outlook, rival)
@@ -88,15 +87,7 @@ fn Outlook.below(self, ruler: Ruler, room: Length, earliest_end: Int) -> Outlook
 
   var next = Outlook(ruler)
   for start, spans in @spans {
-    invariant next.spans.size == @spans.size
-    invariant every edge: Edge {
-      if @covers(edge) and edge.end < start {
-        next.follows(ruler.words, room, edge, earliest_end, @spans.size)
-      }
-    }
-
     for at, trend in Trend.all {
-      invariant next.spans.size == @spans.size
       invariant every edge: Edge {
         if @covers(edge) and (edge.end < start or (edge.end == start and Int(edge.trend) < at)) {
           next.follows(ruler.words, room, edge, earliest_end, @spans.size)
@@ -134,11 +125,6 @@ fn Outlook.add_lines(
   }
 
   for end in max(start + 1, earliest_end)..ruler.words.size + 1 {
-    invariant @spans.size == (old self).spans.size
-    invariant every other: Edge {
-      if (old self).covers(other) { @covers(other) }
-    }
-
     invariant every edge: Edge {
       if edge.end == start and edge.trend == trend and span.least <= edge.last_width <= span.most {
         @follows(ruler.words, room, edge, earliest_end, end)

@@ -43,9 +43,7 @@ proof fn still_foresees(
   claim foresees(words, rooms, row + 1, next, rival)
 
   never_earlier(words, rooms, must_taper, rival, earliest, row + 1)
-  top_never_dips(words, rival, row + 2)
   (top, end) = (rival[..row + 1], rival[row + 1])
-  prove rival[..row + 2] == top + [end]
   prove every edge: Edge {
     if outlook.covers(edge) and leads_to(words, rooms, top, edge) {
       edge_below(words, rooms[row], edge, end) is some(below)
