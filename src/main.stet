@@ -35,6 +35,11 @@ type Padding = Units where 0 <= it <= 1_000_000, "must be from 0 to 1000000"
 type Failure = bad_input(Text) | unreadable(Text) | output_lost(Text)
 
 fn main() -> u8 {
+  // Apart from --help, all that's printed comes from one call of `run`.
+  claim never uses Stdout except [run, cli.read, cli.report]
+  claim run.calls.size <= 1
+  claim if result == 0 { run returned _ or cli.read failed _ }
+
   options = cli.read<Options>("balloon") catch e { return cli.report(e) }
   run(options) catch failure {
     return match failure {
