@@ -53,7 +53,8 @@ If the speech needs widths that you didn't give, it lists them all and prints no
   the one with the earliest breaks.
 
 The exit code is 1 for a mistake in the speech or the widths or a balloon that's too large, 2 for a bad
-option or an unreadable file, and 3 if the output couldn't be written.
+option or an unreadable file, and 3 if the lines couldn't be written. If they go to a pipe that has been
+closed, it ends quietly with 141, as other commands do.
 
 ## What's proved, and what's tested
 

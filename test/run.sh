@@ -22,6 +22,13 @@ if [ -w /dev/full ]; then
   grep -qF 'the output is incomplete' err
 fi
 
+# A pipe that nobody reads ends it quietly.
+mkfifo pipe
+code=0
+(exec 3<> pipe 4> pipe 3<&-; echo 'A' | "$PROGRAM" -w widths -l 6 -p 0 >&4 2> err) || code=$?
+[ "$code" = 141 ]
+[ ! -s err ]
+
 # One word of 73 million letters, each as wide as can be, is refused like any other that's too large.
 echo 'A 1000000' > widest
 code=0
