@@ -154,7 +154,8 @@ pub fn Job.output(self, height: Int) -> Text? {
   }
 
   width = model.balloon_of(height, @style).width
-  remark = if model.is_brief(measured) { " (too brief to taper)" } else { "" }
+  tapers = model.is_short_long_short(lines.map(line => @width_of(line)))
+  remark = if tapers { "" } else { " (too brief to taper)" }
   output + "\nballoon: {decimal(width)} wide, {decimal(height)} high{remark}\n"
 }
 

@@ -94,7 +94,7 @@ pub fn width_of(line: [Word]) -> Int {
   line.sum(word => word.width) + line[..line.size - 1].sum(word => word.space_after)
 }
 
-pub fn is_brief(words: [Word]) -> Bool {
+fn is_brief(words: [Word]) -> Bool {
   if words.size < 3 { return true }
   between = width_of(words[1..words.size - 1])
   words[0].width >= between or words[words.size - 1].width >= between
@@ -105,7 +105,7 @@ fn rises_then_falls(widths: [Int]) -> Bool {
   widths[..peak + 1].is_sorted() and widths[peak..].reversed().is_sorted()
 }
 
-fn is_short_long_short(widths: [Int]) -> Bool {
+pub fn is_short_long_short(widths: [Int]) -> Bool {
   widths.first() != widths.max() and widths.last() != widths.max()
 }
 

@@ -5,7 +5,8 @@ import ./fitting { Layout }
 import ./lengths
 import ./markup { chars_of, words_in }
 import ./oval { Oval }
-import ./ruler { Ruler, are_breaks, is_too_brief, line_width }
+import ./ruler { Ruler, are_breaks, line_width, line_widths }
+import ./shape { bulges, has_bulge }
 
 part proofs/report
 
@@ -43,12 +44,13 @@ pub spec fn row_bytes(row: Row) -> [u8] {
   repeated_byte(' ', row.indent) + row.line.bytes + beside + ['\n']
 }
 
-pub spec fn size_bytes(balloon: Oval, is_brief: Bool) -> [u8] {
+pub spec fn size_bytes(balloon: Oval, tapers: Bool) -> [u8] {
   size = "\nballoon: {lengths.show(balloon.width)} wide, {lengths.show(balloon.height)} high"
-  size + if is_brief { " (too brief to taper)\n" } else { "\n" }
+  size + if tapers { "\n" } else { " (too brief to taper)\n" }
 }
 
-// The report is the layout's rows, a blank line and the balloon's size, with nothing else.
+// The report is the layout's rows, a blank line and the balloon's size, with nothing else. The size
+// has a remark exactly when those rows don't taper.
 pub spec fn shows(
   report: [u8],
   words: [dialogue.Word],
@@ -56,10 +58,10 @@ pub spec fn shows(
   layout: Layout,
   show_widths: Bool,
 ) -> Bool {
+  tapers = bulges(line_widths(measured, layout.breaks))
   any rows: List<Row> {
     are_rows(rows, words, measured, layout.breaks, show_widths)
-      and report
-        == rows.flat_map(row => row_bytes(row)) + size_bytes(layout.balloon, is_too_brief(measured))
+      and report == rows.flat_map(row => row_bytes(row)) + size_bytes(layout.balloon, tapers)
   }
 }
 
@@ -90,13 +92,13 @@ pub fn text(words: [dialogue.Word], ruler: Ruler, layout: Layout, show_widths: B
     report.add(row.text())
   }
 
-  report + size_text(layout.balloon, not ruler.can_taper())
+  report + size_text(layout.balloon, has_bulge(ruler.widths(layout.breaks)))
 }
 
-fn size_text(balloon: Oval, is_brief: Bool) -> Text {
-  claim result.bytes == size_bytes(balloon, is_brief)
+fn size_text(balloon: Oval, tapers: Bool) -> Text {
+  claim result.bytes == size_bytes(balloon, tapers)
 
-  remark = if is_brief { " (too brief to taper)" } else { "" }
+  remark = if tapers { "" } else { " (too brief to taper)" }
   "\nballoon: {lengths.show(balloon.width)} wide, {lengths.show(balloon.height)} high{remark}\n"
 }
 

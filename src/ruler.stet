@@ -76,6 +76,13 @@ pub fn Ruler.width(self, start: Int, end: Int) -> Int {
   @offsets[end - 1] - @offsets[start] + @words[end - 1].width
 }
 
+pub fn Ruler.widths(self, breaks: [Int]) -> List<Int> {
+  proved require are_breaks(@words, breaks)
+  claim result == line_widths(@words, breaks)
+
+  List.filled_by(breaks.size - 1, row => @width(breaks[row], breaks[row + 1]))
+}
+
 pub fn Ruler.can_taper(self) -> Bool {
   claim result == not is_too_brief(@words)
 

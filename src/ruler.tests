@@ -7,6 +7,7 @@ test "a line counts the spaces between its words, and none at its ends" {
     Word { width: 400, space_after: 4 },
   ])
   expect ruler.width(0, 1) == 100 and ruler.width(1, 3) == 602 and ruler.width(0, 3) == 703
+  expect ruler.widths([0, 1, 3]) == [100, 602]
 }
 
 test "a speech is too brief to taper unless its inner words outweigh each outer one" {

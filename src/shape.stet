@@ -18,6 +18,12 @@ pub spec fn bulges(widths: [Int]) -> Bool {
   }
 }
 
+pub fn has_bulge(widths: [Int]) -> Bool {
+  claim result == bulges(widths)
+
+  widths.any(width => width > widths[0] and width > widths[widths.size - 1])
+}
+
 // What the lines so far have done, which is all that matters to the lines below them.
 pub type Trend =
   | level     // They're all equally wide.

@@ -19,3 +19,9 @@ test "a dip is refused, even one with a flat bottom" {
   expect trend_of_lines([2, 1, 2]) is none
   expect trend_of_lines([1, 3, 2, 2, 3, 1]) is none
 }
+
+test "a bulge is a line that's wider than both ends, so it takes three lines" {
+  expect has_bulge([1, 3, 2]) and has_bulge([2, 2, 3, 3, 1])
+  expect not has_bulge([2]) and not has_bulge([1, 2]) and not has_bulge([2, 1])
+  expect not has_bulge([1, 2, 2]) and not has_bulge([2, 2, 1]) and not has_bulge([1, 2, 3])
+}
