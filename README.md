@@ -1,7 +1,8 @@
 # Balloon Text Fitter
 
 Breaks one speech of comic dialogue into centered lines for the smallest oval balloon. By your own
-character widths, the lines are short at the top, widest in the middle and short at the bottom.
+character widths, the lines are short at the top, widest in the middle and short at the bottom,
+unless one or two lines do as well.
 
 Build it with `stet release -o out/balloon`. Then:
 
@@ -45,9 +46,15 @@ If the speech needs widths that you didn't give, it lists them all and prints no
 
 ## Brief speeches and ties
 
-- A speech is **too brief to taper** if it has fewer than three words, or its first or last word is at
-  least as wide as all the words between them. It gets the smallest balloon whose lines never narrow and
-  then widen again, and the last line of the output says so.
+The smallest balloon among all the allowed layouts wins.
+
+- **One line or two** are always allowed, whichever is wider. With the options above, `I LOVE YOU.`
+  comes out as `I LOVE / YOU.`.
+- **Three lines or more** never narrow and then widen again. They also have to taper, which means that
+  some line is wider than both the top and the bottom line, unless no breaks of the speech could do
+  that. None can if its first or last word is at least as wide as all the words between them.
+- The size ends with ` (too brief to taper)` exactly when the printed lines don't taper. That includes
+  every result of one or two lines.
 - If several layouts fit the smallest balloon, the one with the fewest lines wins. Next comes the one
   that follows the oval most closely (the least sum of squares of each line's unused room), and then
   the one with the earliest breaks.

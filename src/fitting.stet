@@ -13,11 +13,12 @@ part proofs/fitting
 pub data Layout { breaks: List<Int>, balloon: Oval }
 
 // The breaks keep the words whole and in order, keep the silhouette, and fit in the padded oval.
+// Only three lines or more have to taper, and only if the speech has some way to.
 pub spec fn is_allowed(words: [Word], style: Style, breaks: [Int], balloon: Oval) -> Bool {
   widths = line_widths(words, breaks)
   are_breaks(words, breaks)
     and never_dips(widths)
-    and (bulges(widths) or is_too_brief(words))
+    and (widths.size <= 2 or bulges(widths) or is_too_brief(words))
     and holds_stack(balloon, style, widths)
 }
 
@@ -120,7 +121,6 @@ fn breaks_within(ruler: Ruler, style: Style, balloon: Oval) -> List<Int>? {
     none => every rival: List<Int> { not is_allowed(ruler.words, style, rival, balloon) }
   }
 
-  must_taper = ruler.can_taper()
   proof line_counts_are_limited(ruler.words, style, balloon)
   for line_count in 1..ruler.words.size + 1 {
     invariant every rival: List<Int> {
@@ -128,6 +128,7 @@ fn breaks_within(ruler: Ruler, style: Style, balloon: Oval) -> List<Int>? {
     }
 
     rooms = try oval.rooms(balloon, style, line_count)
+    must_taper = line_count >= 3 and ruler.can_taper()
     proof solutions_are_allowed(ruler.words, style, balloon, rooms, must_taper)
     if breaking.best_breaks(ruler, rooms, must_taper) is some(breaks) { return breaks }
   }

@@ -13,15 +13,29 @@ test "one word gets the circle through its corners, plus the padding" {
     == Layout { breaks: [0, 1], balloon: Oval { width: 1100, height: 1100 } }
 }
 
-test "a speech that can taper does, even if a wedge would be smaller" {
+test "three lines or more taper if they can, even if a wedge would be smaller" {
   // A line for each word would need a height of only 1132.
   layout = fit(ruler_of([800, 700, 600, 100], 300), round) else panic("it fits")
   expect layout.breaks == [0, 1, 3, 4] and layout.balloon.height == 1613
 }
 
+test "one line or two may beat a taper, whichever line is wider" {
+  expect fit(ruler_of([10, 20, 10], 5), round)?.breaks == [0, 3]
+  expect fit(ruler_of([100, 250, 200], 10), round)?.breaks == [0, 2, 3]
+  expect fit(ruler_of([200, 250, 100], 10), round)?.breaks == [0, 1, 3]
+}
+
 test "a speech that's too brief to taper gets the smallest balloon with no dip" {
   expect fit(ruler_of([800, 700, 600], 300), round)?.breaks == [0, 1, 2, 3]
   expect fit(ruler_of([800, 100, 700], 50), round)?.breaks == [0, 1, 3]
+}
+
+test "two lines beat three that need the same balloon" {
+  // Two lines need a box of 600 by 400, and three need one of 400 by 600.
+  ruler = ruler_of([100, 450, 400], 50)
+  balloon = Oval { width: 722, height: 722 }
+  expect fit(ruler, round) == Layout { breaks: [0, 2, 3], balloon }
+  expect model.rankings(ruler.words, round, 722).map(ranking => ranking.line_count) == [2, 3]
 }
 
 test "a speech that's too large for any balloon has no layout" {

@@ -10,6 +10,10 @@ fn with_tool(scene: fn()) {
   scenarios.run(main, autostart: false, files: [("hand", sample_widths)], scene)
 }
 
+fn printed(lines: Str, size: Str) -> CommandResult {
+  CommandResult { stdout: "{lines}\n\nballoon: {size}\n" }
+}
+
 fn refusal(exit_code: u8, message: Str) -> CommandResult {
   CommandResult { exit_code, stderr: "balloon: {message}\n" }
 }
@@ -49,12 +53,49 @@ test "shape goes by measured width, and not by the count of letters" with scenar
     *WOW*    25
      III     6.6
 
-    balloon: 56.856 wide, 37.904 high
+    balloon: 42.206 wide, 42.206 high
 
     """
   with_tool(() => {
-    expect run_command("{usual} --show-widths", input: "IT-ILL *WOW* III")
+    expect run_command("{usual} -r 1:1 --show-widths", input: "IT-ILL *WOW* III")
       == CommandResult { stdout: expected }
+    expect run_command("{usual} --show-widths", input: "IT-ILL *WOW* III") == printed(
+      " IT-ILL     21\n*WOW* III   34.2",
+      "53.243 wide, 35.495 high (too brief to taper)",
+    )
+  })
+}
+
+test "a short speech stays on one or two lines if that's smaller" with scenarios {
+  with_tool(() => {
+    expect run_command("{usual} -r 3:2", input: "I LOVE YOU.\n")
+      == printed("I LOVE\n YOU.", "47.171 wide, 31.447 high (too brief to taper)")
+    expect run_command("{usual} -r 5:1", input: "I LOVE YOU.\n")
+      == printed("I LOVE YOU.", "93.45 wide, 18.69 high (too brief to taper)")
+  })
+}
+
+test "the remark follows the printed lines, which emphasis may change" with scenarios {
+  with_tool(() => {
+    expect run_command("{usual} -r 3:2", input: "WE HAVE TO GO.\n")
+      == printed("  WE\nHAVE TO\n  GO.", "54.365 wide, 36.243 high")
+    expect run_command("{usual} -r 3:2", input: "WE HAVE TO *GO.*\n")
+      == printed("WE HAVE\nTO *GO.*", "54.716 wide, 36.477 high (too brief to taper)")
+  })
+}
+
+test "a wedge of three lines is ruled out if the speech could taper" with scenarios {
+  with_tool(() => {
+    expect run_command("{usual} -r 3:2", input: "I THOUGHT YOU WERE DEAD!\n")
+      == printed("   I\nTHOUGHT\nYOU WERE\n DEAD!", "70.415 wide, 46.943 high")
+  })
+}
+
+test "two lines win a tie with a taper, and get the remark" with scenarios {
+  with_tool(() => {
+    write_file("abc", "A 1\nB 7\nC 6\nspace 1\n")
+    expect run_command("-w abc -l 2 -p 0 -r 3:2 --show-widths", input: "A B C\n")
+      == printed("A B   9\n C    6", "10.817 wide, 7.211 high (too brief to taper)")
   })
 }
 

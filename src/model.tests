@@ -8,8 +8,10 @@ type Candidate { breaks: List<Int>, widths: List<Int> }
 
 pub fn smallest_layout(words: [Word], style: Style) -> Layout {
   smooth = all_candidates(words).filter(candidate => rises_then_falls(candidate.widths))
-  tapered = smooth.filter(candidate => is_short_long_short(candidate.widths))
-  allowed = if tapered.is_empty() { smooth } else { tapered }
+  could_taper = smooth.any(candidate => is_short_long_short(candidate.widths))
+  allowed = smooth.filter(candidate => {
+    candidate.widths.size < 3 or is_short_long_short(candidate.widths) or not could_taper
+  })
 
   height = allowed.map(candidate => least_height(candidate.widths, style)).min()
     else panic("one line never dips")
@@ -56,7 +58,9 @@ pub fn rankings(words: [Word], style: Style, height: Int) -> List<Ranking> {
   }
 
   fitting
-    .filter(each_one => is_short_long_short(each_one.widths) or is_brief(words))
+    .filter(each_one => {
+      each_one.widths.size < 3 or is_short_long_short(each_one.widths) or is_brief(words)
+    })
     .map(each_one => Ranking {
       line_count: each_one.widths.size,
       slack: slack(balloon, style, each_one.widths),

@@ -27,7 +27,8 @@ proof fn solutions_are_allowed(
   rooms: [Length],
   must_taper: Bool,
 ) {
-  require oval.are_rooms(rooms, balloon, style, rooms.size), must_taper == not is_too_brief(words)
+  require oval.are_rooms(rooms, balloon, style, rooms.size)
+  require must_taper == (rooms.size >= 3 and not is_too_brief(words))
   claim every breaks: List<Int> {
     if breaks.size == rooms.size + 1 {
       breaking.solves(words, rooms, must_taper, breaks) == is_allowed(words, style, breaks, balloon)
