@@ -31,6 +31,8 @@ rounded up to a thousandth. Neither can be over 1,000,000.
   asterisk and `\\` for a backslash. Each printed line has its own marks.
 - Words end at spaces, tabs and line breaks, and get one space between them. That space is emphasized
   if the characters on both sides are. A no-break space keeps two words together.
+- A speech can have up to 500 words, and two that a no-break space joins count as one. A longer one is
+  refused with its count. A mistake in the marks is reported ahead of that, and missing widths after it.
 
 ## The widths
 

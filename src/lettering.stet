@@ -10,6 +10,10 @@ import ./oval { Style }
 import ./report
 import ./ruler { Ruler }
 
+pub const max_words = 500
+
+pub data TooManyWords { count: Int }
+
 pub table Refusal | message: Str {
   no_words        | "the speech has no words"
   too_large       | "the balloon would be more than 1000000 units wide or high"
@@ -48,12 +52,15 @@ pub spec fn is_lettering(
 }
 
 pub fn letter(speech: Str, font: Font, style: Style, show_widths: Bool) -> Text
-    fails BadMarkup | MissingWidths | Refusal {
+    fails BadMarkup | TooManyWords | MissingWidths | Refusal {
   claim terminates
   claim if succeeds { is_lettering(result, speech, font, style, show_widths) }
 
   // Each refusal has its cause, so a speech that has none of them is lettered.
   claim (fails BadMarkup(_)) == not is_well_marked(chars_of(speech))
+  claim (fails TooManyWords(_))
+    == (is_well_marked(chars_of(speech)) and words_in(chars_of(speech)).size > 500)
+  claim if fails TooManyWords(excess) { excess.count == words_in(chars_of(speech)).size }
   claim if fails Refusal.no_words { words_in(chars_of(speech)).is_empty() }
   claim if fails MissingWidths(missing) {
     any words: List<dialogue.Word> {
@@ -71,8 +78,12 @@ pub fn letter(speech: Str, font: Font, style: Style, show_widths: Bool) -> Text
     }
   }
 
+  // A whole script that's given by mistake is never searched.
+  claim if fails TooManyWords(_) { fitting.fit never called }
+
   words = dialogue.parse(speech)
   if words.is_empty() { fail Refusal.no_words }
+  if words.size > max_words { fail TooManyWords { count: words.size } }
 
   ruler = Ruler(measuring.measure(words, font))
   layout = fitting.fit(ruler, style) else fail Refusal.too_large

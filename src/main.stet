@@ -91,6 +91,7 @@ fn run(options: Options) {
   report = lettering.letter(speech, hand, style, options.show_widths) catch e {
     fail Failure.bad_input(match e {
       dialogue.BadMarkup(bad) => "line {bad.line_number} of the speech: {bad.mistake.message}"
+      lettering.TooManyWords(excess) => too_many_words(excess.count)
       measuring.MissingWidths(missing) => no_widths(missing.glyphs)
       lettering.Refusal(refusal) => refusal.message
     })
@@ -118,6 +119,10 @@ fn read_text(path: Path?, what: Str) -> Text {
 
   text = bytes.utf8() else fail Failure.bad_input("{what} must be UTF-8 text")
   text.trim_prefix("\u{feff}")
+}
+
+fn too_many_words(count: Int) -> Text {
+  "the speech has {count} words, and the limit is {lettering.max_words}"
 }
 
 fn no_widths(glyphs: [font.Glyph]) -> Text {

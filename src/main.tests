@@ -132,6 +132,47 @@ test "a mistake in the speech or the widths exits with 1" with scenarios {
   })
 }
 
+test "a speech may have 500 words, and no more" with scenarios {
+  options = "-w narrow -l 10 -p 0 -r 100:1"
+  longest = "I ".repeat(499) + "I"
+  with_tool(() => {
+    write_file("narrow", "space 1\nI 1\n")
+    expect run_command(options, input: "{longest}\n")
+      == printed(longest, "1413.6 wide, 14.136 high (too brief to taper)")
+    expect run_command(options, input: "{longest} I\n")
+      == refusal(1, "the speech has 501 words, and the limit is 500")
+  })
+}
+
+test "the limit counts words as they're read" with scenarios {
+  options = "-w narrow -l 10 -p 0 -r 100:1"
+  longest = "I ".repeat(499) + "I\u{a0}I"
+  with_tool(() => {
+    write_file("narrow", "space 1\nI 1\nU+00A0 1\n")
+
+    // A no-break space joins two words, and a mark that stands alone isn't one.
+    result = run_command(options, input: "{longest} * *\n\n")
+    expect result.exit_code == 0 and result.stdout.starts_with("{longest}\n\n")
+    expect run_command(options, input: "I\tI\r\nI\u{c}".repeat(400))
+      == refusal(1, "the speech has 1200 words, and the limit is 500")
+  })
+}
+
+test "too many words are reported after bad marks, and before missing widths" with scenarios {
+  options = "-w narrow -l 10 -p 0 -r 100:1"
+  with_tool(() => {
+    write_file("narrow", "space 1\nI 1\n")
+    expect run_command(options, input: "I ".repeat(501) + "\n*Z") == refusal(
+      1,
+      `line 2 of the speech: this emphasis is never closed (write \* for an asterisk)`,
+    )
+    expect run_command(options, input: "I ".repeat(500) + "Z\n")
+      == refusal(1, "the speech has 501 words, and the limit is 500")
+    expect run_command(options, input: "I ".repeat(499) + "Z\n")
+      == refusal(1, "no width was given for Z (regular)")
+  })
+}
+
 test "a row for U+FEFF after the byte-order mark gives no other character a width" with scenarios {
   with_tool(() => {
     write_file("marked", "\u{feff}\u{feff} 1 2\n")

@@ -1,5 +1,5 @@
 #!/bin/sh
-# Runs the built program, $PROGRAM, on a pipe and on a speech far longer than any balloon's.
+# Runs the built program, $PROGRAM, on a pipe, on the longest speech and on a whole script.
 set -eu
 
 printf 'space 2.6 2.9\nI 2.2 2.8\nA 5.6 6.7\nW 7.6 9\n' > widths
@@ -39,11 +39,18 @@ grep -qF 'the balloon would be more than 1000000 units' err
 
 awk 'BEGIN {
   split("I A AW WAI IAWA WAIWA AAWIIW WWAIAIA", words, " ")
-  for (count = 0; count < 2000; count++) {
+  for (count = 0; count < 200000; count++) {
     seed = (seed * 75 + 74) % 65537
     print words[seed % 8 + 1]
   }
-}' > long
+}' > script
+code=0
+"$PROGRAM" script -w widths -l 9 -p 4 > out 2> err || code=$?
+[ "$code" = 1 ]
+[ ! -s out ]
+grep -qF 'the speech has 200000 words, and the limit is 500' err
+
+head -n 500 script > long
 "$PROGRAM" long -w widths -l 9 -p 4 > out
 sed '/^$/,$d' out | tr -s ' ' '\n' | sed '/^$/d' | diff long -
 tail -n 1 out | grep -q '^balloon: [0-9.]* wide, [0-9.]* high$'
