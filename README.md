@@ -17,9 +17,14 @@ Build it with `stet release -o out/balloon`. Then:
     balloon: 98.708 wide, 65.805 high
 
 The speech comes from standard input, or from a file that you name. `--ratio` is the balloon's width
-to its height, as in `3:2` (the default) or `1.5`. `--padding` is taken off each side of the balloon,
-which leaves the padded oval that holds the lines. A terminal can't show your widths, so
+to its height, as in `3:2` (the default) or `1.5`. A terminal can't show your widths, so
 `--show-widths` prints each line's beside it.
+
+`--padding` is taken off the balloon's top, bottom, left and right, which leaves the padded oval that
+holds the lines. Unless the balloon is a circle, the gap between the two is less than the padding on the
+diagonals: by about 2% at 3:2, and by about 25 to 30% at 5:1. So with a padding of 4, a corner can come
+within 3.9 of the outline at 3:2, and about 2.9 at 5:1 (2.8 around a single line that's 9 high). The more
+of the balloon that's padding, the more is lost, up to 11% at 3:2 and 43% at 5:1.
 
 Use any one unit for all lengths. Every number, the ratio's too, can have up to three decimal places and
 be up to 1,000,000. The balloon's height is the least that works, to a thousandth, and its width is
