@@ -83,13 +83,18 @@ src/lettering.stet):
   emphasized exactly when the characters on both sides are.
 - **Missing widths.** A speech that needs a width you didn't give gets no balloon. The list has just
   the missing characters, each in the face that's missing, once and in the order that they appear.
-- **Shape.** The lines never narrow and then widen again. Some line is wider than both the top and the
-  bottom line, unless no breaks could do that.
+- **Shape.** The lines never narrow and then widen again. On three lines or more, some line is wider than
+  both the top and the bottom line, unless no breaks could do that.
+- **The remark** about tapering is printed exactly when no printed line is wider than both of those.
 - **Fit.** Every corner of every line is in or on the padded oval, and the balloon has your proportions.
-- **Size.** No breaks that meet those rules fit a lower balloon of those proportions.
+- **Size.** No breaks that meet those rules fit a lower balloon of those proportions. So the balloon is
+  never larger than if every speech that can taper had to.
 - **Ties** are settled in the order above, for a speech of any length.
 - **Refusals.** Once both files are read, a speech is refused only if it breaks a rule for marks, has no
-  words, lacks a width or fits no balloon up to the limit. No part of a balloon is printed before that.
+  words or over 500, lacks a width or fits no balloon up to the limit. No part of a balloon is printed
+  before that.
+- **The word limit.** A speech of over 500 words is refused for that, with no search, unless its marks have
+  a mistake. The refusal has the speech's count of words.
 - Reading the marks and searching for the balloon never panic. Those steps, measuring and writing the
   report always come to an end, though there's no limit on how long that takes.
 
@@ -100,15 +105,17 @@ The proofs stop at these jobs, which are only tested:
 - Reading a number, and writing a length's digits. It's proved which lengths are printed.
 - How many spaces center each line in the terminal.
 - The exit codes and the messages: their wording, their line numbers, which mistake they name, and how
-  the list of missing widths is written out.
+  the count of words, its limit and the list of missing widths are written out.
 
 The tests compare whole layouts with a fitter that tries every set of breaks on up to 12 words, and with
 one that ranks every layout that fits on 25 to 40. They also compare all that the command prints with a
 model's output, on drawn speeches, widths files and options.
 
 That the other steps never panic isn't proved. Sums of widths are checked for overflow as the program
-runs, which would stop it at a speech of over nine billion characters.
+runs, which would stop it at a speech of over nine billion characters. The word limit doesn't rule that
+out, since a word can be of any length.
 
-Time grows much faster than the speech does. At 3:2, an ordinary speech of 200 words takes 10 ms, 2,000
-words under half a second, 5,000 about 3 s and 10,000 half a minute. In a very tall balloon, or with one
-enormous word, 100 words can take most of a second, 200 a few seconds and 1,000 most of a minute.
+Time grows much faster than the speech does. At 3:2, an ordinary speech of 500 words takes under a tenth of
+a second, and one that ends in a scream of 80 letters a fifth. At 1:3 they take up to 4 s, and at 1:20
+about 15 s. An enormous word is slower still: 500 words that end in one of 2,000 letters take two and a
+half minutes at 3:2.
