@@ -2,7 +2,8 @@
 
 ## Open questions about the spec
 
-None.
+- Should several indented lines in a row, with no speech above them, each get a message? For now the
+  first counts as the malformed line and the rest as its indented lines, so there's one message.
 
 ## Rules that must always hold
 
@@ -20,10 +21,16 @@ None.
    and the bottom line.
 8. A speech of more than 500 words is refused before any search, with its count and the limit. A mistake
    in the marks is reported ahead of that, and that ahead of the missing widths of rule 6.
+9. Every speech of a script comes out once, in order, under its own label, exactly as it would alone at
+   its winning ratio, or else nothing is printed.
+10. No balloon of a script exceeds its room, and none of its ratios that fits has less area.
+11. One run reports all of a script's malformed lines, refused speeches and missing widths, before any
+    search. Only if there are none does it report the speeches that no ratio fits, and then all of them.
 
 ## Other rules that a user would notice
 
-- One run fits one speech. A blank line doesn't start another balloon, and an empty speech is refused.
+- Without `--script`, one run fits one speech. A blank line doesn't start another balloon, and an empty
+  speech is refused.
 - The widest line of a taper may be any inner line, and neighbors may be equally wide.
 - Each line is a box of its measured width and the full line height, and the stack is centered in the
   oval both ways. There's no kerning, and a hyphen isn't a place to break.
@@ -41,3 +48,11 @@ None.
 - An asterisk is a mark even with spaces on both sides, so `2 * 3 * 4` emphasizes the 3.
 - Both inputs have to be UTF-8. A byte-order mark at the start is ignored. Anywhere else, U+FEFF is
   a character like any other.
+- In a script, `//` and `#` count only at the very start of a line. After an indent they're dialogue.
+- A carriage return ends a script's line only if a line feed follows it.
+- Brackets end at the first `]`. A tab in or after them is a mistake, and so is any spelling of the room
+  but `max`, one space and `WxH`, such as `max 80 x 40` or `MAX 80X40`. A ratio may be listed twice.
+- The dialogue of a malformed line isn't read, so its marks and widths are checked once the line is mended.
+- A script with no speech is refused with no line number, and only if it has no malformed line, which
+  may have been meant as one.
+- A mistake in the widths file, or a script that isn't UTF-8, is reported alone.
