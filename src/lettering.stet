@@ -19,6 +19,9 @@ pub table Refusal | message: Str {
   too_large       | "the balloon would be more than 1000000 units wide or high"
 }
 
+// A speech that's ready to be fitted.
+pub data Measured { words: List<dialogue.Word>, ruler: Ruler }
+
 // The speech has these words, and the font gives every one of them these measures.
 pub spec fn is_measured(
   speech: Str,
@@ -81,11 +84,17 @@ pub fn letter(speech: Str, font: Font, style: Style, show_widths: Bool) -> Text
   // A whole script that's given by mistake is never searched.
   claim if fails TooManyWords(_) { fitting.fit never called }
 
+  Measured { words, ruler } = measure(speech, font)
+  layout = fitting.fit(ruler, style) else fail Refusal.too_large
+  report.text(words, ruler, layout, show_widths)
+}
+
+// All that comes before the search, and is the same at any ratio.
+pub fn measure(speech: Str, font: Font) -> Measured {
   words = dialogue.parse(speech)
   if words.is_empty() { fail Refusal.no_words }
   if words.size > max_words { fail TooManyWords { count: words.size } }
 
   ruler = Ruler(measuring.measure(words, font))
-  layout = fitting.fit(ruler, style) else fail Refusal.too_large
-  report.text(words, ruler, layout, show_widths)
+  Measured { words, ruler }
 }
