@@ -1,0 +1,67 @@
+import ./oval { Ratio }
+
+fn plain(label: Str, dialogue: Str, line_numbers: LineNumbers) -> Entry {
+  :speech(Speech { label, brackets: Brackets {}, dialogue, line_numbers })
+}
+
+fn malformed(line_number: Int, mistake: Mistake) -> Entry {
+  :malformed(BadLine { line_number, mistake })
+}
+
+test "a speech goes on over indented lines, past the lines that are skipped" {
+  lines = ["# PAGE 1 ", "MARA: ONE", "// a note", " \t", "\tTWO", "", "  THREE", "MARA:FOUR"]
+  expect parse(lines.join(each("\n", "\r\n")) + each("", "\n", "\r\n")) == [
+    :heading("# PAGE 1 "),
+    plain("MARA", " ONE\n\tTWO\n  THREE", [2, 5, 7]),
+    plain("MARA", "FOUR", [8]),
+  ]
+}
+
+test "after an indent, what looks like a comment, a heading or a label is dialogue" {
+  expect parse("A:\n // B\n # C\n D: E") == [plain("A", "\n // B\n # C\n D: E", [1, 2, 3, 4])]
+}
+
+test "a label ends at the first bracket or colon, and has no marks" {
+  expect parse("1. *Zoë] (off) \t: AT 3:00 [SIC]")
+    == [plain("1. *Zoë] (off)", " AT 3:00 [SIC]", [1])]
+  expect parse("/\u{a0}:") == [plain("/\u{a0}", "", [1])]
+}
+
+test "brackets apply to their own speech alone" {
+  listed = Brackets { ratios: [Ratio { across: 3000, down: 1000 }] }
+  expect parse(each("A[3:1]:[X]:", "A \t[ 3:1 ]  :[X]:") + "\nA:Y") == [
+    :speech(Speech { label: "A", brackets: listed, dialogue: "[X]:", line_numbers: [1] }),
+    plain("A", "Y", [2]),
+  ]
+}
+
+test "a line of any other form is a mistake, and takes its indented lines with it" {
+  (line, mistake) = each(
+    ("AND STAY DOWN!", Mistake.no_colon),
+    ("A [3:2]", Mistake.no_colon),
+    ("A [3:2] B: C", Mistake.no_colon),
+    ("A [3:2] [2]: C", Mistake.no_colon),
+    ("A [3:2]\t: C", Mistake.no_colon),
+    ("\u{a0}", Mistake.no_colon),
+    ("\u{c}", Mistake.no_colon),
+    (": B", Mistake.no_label),
+    ("[3:2]: B", Mistake.no_label),
+    ("A [3:2: B", Mistake.unclosed),
+    ("A []: B", Mistake.in_brackets(:empty_item)),
+  )
+  expect parse("A:X\n{line}\n  MORE]:\nB:Y")
+    == [plain("A", "X", [1]), malformed(2, mistake), plain("B", "Y", [4])]
+}
+
+test "an indented line is a mistake at the start or after a heading" {
+  expect parse("// a note\n A: X\n Y\nB:Z\n#\n\n\tW") == [
+    malformed(2, :stray_indent),
+    plain("B", "Z", [4]),
+    :heading("#"),
+    malformed(7, :stray_indent),
+  ]
+}
+
+test "a U+FEFF, or a carriage return with no line feed, stays in its line" {
+  expect parse("\u{feff}A:X\rB:Y\r") == [plain("\u{feff}A", "X\rB:Y\r", [1])]
+}
