@@ -1,0 +1,65 @@
+// Measures every speech of a script, or else finds all the mistakes that need no search.
+import ./dialogue
+import ./font { Font, Glyph }
+import ./lettering { Measured }
+import ./measuring
+import ./script { Entry, Speech }
+
+// An entry that has no mistake.
+pub type Piece = heading(Text) | speech(Speech, Measured)
+
+pub type Flaw =
+  | malformed(script.Mistake)
+  | bad_markup(dialogue.Mistake)
+  | too_many_words(Int)
+  | refused(lettering.Refusal)
+
+pub data Finding { line_number: Int, flaw: Flaw }
+
+// The findings are in the script's order. The missing widths are those of the other speeches, once
+// each and in the order that they appear.
+pub data Mistakes { findings: List<Finding>, missing: List<Glyph> }
+
+type Fault = found(Finding) | lacks(List<Glyph>)
+
+pub fn proofread(entries: [Entry], font: Font) -> List<Piece> {
+  var pieces = List<Piece>(), findings = List<Finding>(), missing = Set<Glyph>()
+  for entry in entries {
+    piece = piece_of(entry, font) catch fault {
+      match fault {
+        :found(finding) => findings.push(finding)
+        :lacks(glyphs) => missing.extend(glyphs)
+      }
+
+      continue
+    }
+
+    pieces.push(piece)
+  }
+
+  if pieces.size < entries.size { fail Mistakes { findings, missing: missing.keys() } }
+
+  pieces
+}
+
+fn piece_of(entry: Entry, font: Font) -> Piece fails Fault {
+  match entry {
+    :heading(text) => :heading(text)
+    :speech(speech) => :speech(speech, measure(speech, font))
+    :malformed(bad) => fail found(bad.line_number, :malformed(bad.mistake))
+  }
+}
+
+fn measure(speech: Speech, font: Font) -> Measured fails Fault {
+  lines = speech.line_numbers
+  lettering.measure(speech.dialogue, font) catch e {
+    fail match e {
+      dialogue.BadMarkup(bad) => found(lines[bad.line_number - 1], :bad_markup(bad.mistake))
+      lettering.TooManyWords(excess) => found(lines[0], :too_many_words(excess.count))
+      lettering.Refusal(refusal) => found(lines[0], :refused(refusal))
+      measuring.MissingWidths(missing) => Fault.lacks(missing.glyphs)
+    }
+  }
+}
+
+fn found(line_number: Int, flaw: Flaw) -> Fault { :found(Finding { line_number, flaw }) }
