@@ -1,13 +1,16 @@
-// The command: reads the options, the widths and one speech, and prints the fitted lines.
+// The command: reads the options, the widths and a speech or a script, and prints the fitted lines.
 import cli
 import io
 import system
+import ./choosing { Attempt }
+import ./comic
 import ./dialogue
 import ./font { Font }
 import ./lengths { Units }
 import ./lettering { is_lettering }
 import ./measuring
 import ./oval { Ratio, Style }
+import ./proofreading
 
 // Breaks one speech into centered lines for the smallest oval balloon. Mark emphasis with
 // *asterisks*. All lengths are in the same unit as the character widths.
@@ -18,6 +21,7 @@ data Options {
   padding: Padding,  // the margin between the text's oval and the balloon's outline
   ratio: Ratio = Ratio { across: 3000, down: 2000 },  // the balloon's width to its height
   show_widths: Bool,  // print each line's measured width beside it
+  script: Bool,  // read a whole script, with lines such as "JOE [3:2, 3:1, max 80x40]: NO!"
 }
 
 Options is cli.Cli {
@@ -32,7 +36,7 @@ type LineHeight = Units where 0 < it <= 1_000_000, "must be above 0 and at most 
 type Padding = Units where 0 <= it <= 1_000_000, "must be from 0 to 1000000"
 
 // Why a run printed no balloon.
-type Failure = bad_input(Text) | unreadable(Text) | output_lost(Text)
+type Failure = bad_input(Text) | bad_script(List<Text>) | unreadable(Text) | output_lost(Text)
 
 fn main() -> u8 {
   // Apart from --help, all that's printed comes from one call of `run`.
@@ -44,6 +48,10 @@ fn main() -> u8 {
   run(options) catch failure {
     return match failure {
       :bad_input(message) => complain(1, message)
+      :bad_script(messages) => {
+        for message in messages { _ = complain(1, message) }
+        1
+      }
       :unreadable(message) => complain(2, message)
       :output_lost(message) => complain(3, message)
     }
@@ -59,7 +67,7 @@ fn complain(exit_code: u8, message: Str) -> u8 {
 fn run(options: Options) {
   // All that's printed is the lettering of the speech that was read, in the font that was read and
   // the style that the options give.
-  claim if succeeds {
+  claim if succeeds and not options.script {
     any read_font returned hand {
       any read_speech returned speech {
         any style: Style {
@@ -73,11 +81,16 @@ fn run(options: Options) {
     }
   }
 
-  claim if fails :bad_input(_) | :unreadable(_) { io.printed() == "" }
+  claim if fails :bad_input(_) | :bad_script(_) | :unreadable(_) { io.printed() == "" }
 
-  // A speech that was read and lettered is printed, unless that itself fails.
-  claim if fails :bad_input(_) | :unreadable(_) {
-    read_font failed _ or read_speech failed _ or lettering.letter failed _
+  // A speech or a script that was read and lettered is printed, unless that itself fails.
+  claim if fails :bad_input(_) | :bad_script(_) | :unreadable(_) {
+    read_font failed _
+      or if options.script {
+        read_script failed _ or comic.letter failed _
+      } else {
+        read_speech failed _ or lettering.letter failed _
+      }
   }
 
   style = Style {
@@ -87,8 +100,19 @@ fn run(options: Options) {
   }
 
   hand = read_font(options.widths.path())
-  speech = read_speech(options.speech?.path())
-  report = lettering.letter(speech, hand, style, options.show_widths) catch e {
+  report = if options.script {
+    letter_script(read_script(options.speech?.path()), hand, style, options.show_widths)
+  } else {
+    letter_speech(read_speech(options.speech?.path()), hand, style, options.show_widths)
+  }
+
+  io.with_stdout(add => add(report)) catch e {
+    fail Failure.output_lost("the output is incomplete: {e}")
+  }
+}
+
+fn letter_speech(speech: Str, hand: Font, style: Style, show_widths: Bool) -> Text {
+  lettering.letter(speech, hand, style, show_widths) catch e {
     fail Failure.bad_input(match e {
       dialogue.BadMarkup(bad) => "line {bad.line_number} of the speech: {bad.mistake.message}"
       lettering.TooManyWords(excess) => too_many_words(excess.count)
@@ -96,9 +120,15 @@ fn run(options: Options) {
       lettering.Refusal(refusal) => refusal.message
     })
   }
+}
 
-  io.with_stdout(add => add(report)) catch e {
-    fail Failure.output_lost("the output is incomplete: {e}")
+fn letter_script(text: Str, hand: Font, style: Style, show_widths: Bool) -> Text {
+  comic.letter(text, hand, style, show_widths) catch e {
+    fail Failure.bad_script(match e {
+      proofreading.Mistakes(mistakes) => messages_for(mistakes)
+      comic.NoSpeeches(_) => ["the script has no speeches"]
+      comic.Misfits(misfits) => misfits.speeches.map(misfit => no_fit(misfit))
+    })
   }
 }
 
@@ -109,6 +139,8 @@ fn read_font(path: Path) -> Font {
 }
 
 fn read_speech(path: Path?) -> Text { read_text(path, "the speech") }
+
+fn read_script(path: Path?) -> Text { read_text(path, "the script") }
 
 // Reads a file, or standard input if there's none, without the byte-order mark that some editors
 // add.
@@ -128,4 +160,40 @@ fn too_many_words(count: Int) -> Text {
 fn no_widths(glyphs: [font.Glyph]) -> Text {
   names = glyphs.map(glyph => "{font.name_of(glyph.char)} ({glyph.face.name})")
   "no width was given for {names.join(", ")}"
+}
+
+fn messages_for(mistakes: proofreading.Mistakes) -> List<Text> {
+  var messages = mistakes.findings.map(finding => {
+    in_script(finding.line_number, match finding.flaw {
+      :malformed(mistake) => mistake.message()
+      :bad_markup(mistake) => mistake.message
+      :too_many_words(count) => too_many_words(count)
+      :refused(refusal) => refusal.message
+    })
+  })
+
+  if not mistakes.missing.is_empty() { messages.push(no_widths(mistakes.missing)) }
+
+  messages
+}
+
+fn no_fit(misfit: comic.Misfit) -> Text {
+  within = if misfit.room is some(room) {
+    " in {lengths.show(room.width)}x{lengths.show(room.height)}"
+  } else {
+    ""
+  }
+
+  needs = misfit.attempts.map(attempt => need_of(attempt))
+  in_script(misfit.line_number, "no ratio fits{within}: {needs.join("; ")}")
+}
+
+fn need_of(attempt: Attempt) -> Text {
+  balloon = attempt.layout?.balloon
+    else return "{attempt.ratio} is over the limit of 1000000 units wide or high"
+  "{attempt.ratio} needs {lengths.show(balloon.width)} wide, {lengths.show(balloon.height)} high"
+}
+
+fn in_script(line_number: Int, message: Str) -> Text {
+  "line {line_number} of the script: {message}"
 }
