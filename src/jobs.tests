@@ -192,7 +192,7 @@ fn columns_of(line: [Letter]) -> Int {
   line.sum(letter => letter.character.columns) + 2 * bold_runs
 }
 
-fn decimal(thousandths: Int) -> Text {
+pub fn decimal(thousandths: Int) -> Text {
   fraction = (thousandths % 1000).zero_pad(3).trim_end_chars("0")
   if fraction == "" { "{thousandths / 1000}" } else { "{thousandths / 1000}.{fraction}" }
 }

@@ -1,6 +1,7 @@
 // These tests run the real main on a simulated machine.
 import random
 import server/scenarios { CommandResult, run_command, write_file }
+import ./drafts
 import ./jobs { Job }
 
 const sample_widths: Str = embed "../examples/widths.txt"
@@ -502,6 +503,49 @@ test "a drawn job is refused with just the widths that it lacks" (seed: u64) wit
         expect job.output(printed_height(result.stdout)) == result.stdout
       } else {
         expect result == refusal(1, "no width was given for {job.missing().join(", ")}")
+      }
+    }
+  )
+}
+
+// The N of each message's "line N of the script".
+fn reported_lines(stderr: Str) -> List<Int?> {
+  stderr.lines()
+    .map(message => message.trim_prefix("balloon: line ").cut_text(" of the script: ").0.to_int())
+}
+
+test "a drawn script prints what its speeches do alone, or names its bad lines" (seed: u64)
+    with scenarios {
+  var rng = random.new(seed)
+  options = usual + ["", " --show-widths"][rng.below(2)]
+  ratio = ["", " -r 5:4"][rng.below(2)]
+  with_tool(() => {
+    draft = drafts.draw(edit rng, (said, listed) => {
+      run_command("{options}{if listed == "" { ratio } else { listed }}", input: said).stdout
+    })
+
+    result = run_command("--script {options}{ratio}", input: draft.text(edit rng))
+    bad_lines = if draft.mistakes.is_empty() { draft.misfits } else { draft.mistakes }
+    if bad_lines.is_empty() {
+      expect result == CommandResult { stdout: draft.blocks.join("\n") }
+    } else {
+      expect result.exit_code == 1 and result.stdout == ""
+      expect reported_lines(result.stderr) == bad_lines.map(line => some(line))
+    }
+  })
+}
+
+test "any jumble of a script's signs is either lettered or refused" (seed: u64) with scenarios {
+  var rng = random.new(seed)
+  signs = ["A: ", "\nA:", "\n ", "\n", "\r", "A", "é", "*", `\`, "#", "//", "[", "]", ":", ",", "2"]
+  with_tool(
+    () => for _ in 0..10 {
+      text = List.filled_by(rng.below(12), _ => signs[rng.below(signs.size)]).join("")
+      result = run_command("--script {usual}", input: "A:A{text}")
+      if result.exit_code == 0 {
+        expect result.stdout.starts_with("A:\n") and result.stderr == ""
+      } else {
+        expect result.exit_code == 1 and result.stdout == "" and result.stderr != ""
       }
     }
   )

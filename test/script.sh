@@ -1,0 +1,44 @@
+#!/bin/sh
+# Runs the built program, $PROGRAM, on long scripts.
+set -eu
+
+printf 'space 2.6\nI 2.2\nA 5.6\nW 7.6\n' > widths
+
+# Letters standard input. The limit is in seconds of processor time, so a busy machine doesn't fail it.
+letter() {
+  (ulimit -t 30 && "$PROGRAM" --script -w widths -l 9 -p 4 > out 2> err)
+}
+
+refuse() {
+  code=0
+  letter || code=$?
+  [ "$code" = 1 ]
+  [ ! -s out ]
+}
+
+# 2,000 speeches of up to 30 words, and every 500th of 500 words, at three ratios each.
+awk 'BEGIN {
+  split("I A AW WAI IAWA WAIWA AAWIIW WWAIAIA", words, " ")
+  for (speech = 1; speech <= 2000; speech++) {
+    print speech " [1:1, 3:2, 3:1, max 900x900]:"
+    for (count = speech % 500 ? speech % 30 + 1 : 500; count > 0; count--) {
+      seed = (seed * 75 + 74) % 65537
+      print " " words[seed % 8 + 1]
+    }
+  }
+}' > script
+letter < script
+sed 's/ \[.*\]//; s/^ //' script > expected
+grep -v '^balloon: ' out | tr -s ' ' '\n' | sed '/^$/d' | diff expected -
+[ "$(grep -c '^balloon: ' out)" = 2000 ]
+
+# However many mistakes there are, each has its line.
+seq 100000 > expected
+sed 's/$/: *A/' expected | refuse
+cut -d ' ' -f 3 err | diff expected -
+sed 's/$/ [max 1x1]: A/' expected | refuse
+cut -d ' ' -f 3 err | diff expected -
+
+# One speech may go on for any number of lines.
+{ echo 'A:'; sed 's/.*/ A/' expected; } | refuse
+grep -qF 'line 1 of the script: the speech has 100000 words, and the limit is 500' err
