@@ -46,9 +46,9 @@ fn blocks_of(pieces: [Piece], style: Style, show_widths: Bool) -> List<Text> {
 
 fn speech_block(speech: Speech, measured: Measured, style: Style, show_widths: Bool) -> Text {
   room = speech.brackets.room
-  attempts = choosing.try_each(measured.ruler, style, ratios_of(speech, style))
-  layout = choosing.winner(attempts, room)
-    else fail Misfit { line_number: speech.line_numbers[0], room, attempts }
+  layout = choosing.choose(measured.ruler, style, ratios_of(speech, style), room) catch no_fit {
+    fail Misfit { line_number: speech.line_numbers[0], room, attempts: no_fit.attempts }
+  }
 
   "{speech.label}:\n" + report.text(measured.words, measured.ruler, layout, show_widths)
 }

@@ -20,7 +20,7 @@ pub table Refusal | message: Str {
 }
 
 // A speech that's ready to be fitted.
-pub data Measured { words: List<dialogue.Word>, ruler: Ruler }
+pub data Measured { words: List<dialogue.Word>, ruler: Ruler } where words.size == ruler.words.size
 
 // The speech has these words, and the font gives every one of them these measures.
 pub spec fn is_measured(

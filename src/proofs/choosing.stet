@@ -1,0 +1,36 @@
+part of choosing
+
+// The layout is preferred to every attempt that fits, and is none if none does.
+spec fn leads(best: Layout?, attempts: [Attempt], room: Room?) -> Bool {
+  layout = best else return every attempt in attempts {
+    if attempt.layout is some(rival) { not stays_in(rival.balloon, room) }
+  }
+
+  stays_in(layout.balloon, room) and any at in 0..attempts.size {
+    attempts[at].layout == layout and every rival_at, attempt in attempts {
+      if attempt.layout is some(rival) and stays_in(rival.balloon, room) {
+        is_preferred(layout.balloon, at, rival.balloon, rival_at)
+      }
+    }
+  }
+}
+
+// If anything fits the room at a ratio, so does that ratio's attempt, and with no more area.
+proof fn attempts_are_least(
+  attempts: [Attempt],
+  words: [Word],
+  style: Style,
+  ratios: [Ratio],
+  room: Room?,
+) {
+  require are_attempts(attempts, words, style, ratios)
+  claim every at, ratio in ratios {
+    every rival: Layout {
+      if is_option(words, style, ratio, room, rival) {
+        attempts[at].layout is some(least)
+          and stays_in(least.balloon, room)
+          and is_preferred(least.balloon, at, rival.balloon, at)
+      }
+    }
+  }
+}
