@@ -34,12 +34,73 @@ data Line { number: Int, text: Str }
 // A line, and the indented lines that go on with it.
 data Passage { first: Line, rest: List<Line> }
 
+// Only spaces and tabs, or a comment.
+spec fn is_skipped(line: [u8]) -> Bool {
+  (every byte in line { byte is ' ' | '\t' }) or line.starts_with("//")
+}
+
+// Every line is in one passage, in order. An indented line starts a passage only if there's none
+// above it since the last heading.
+spec fn are_passages(passages: [Passage], lines: [Line]) -> Bool {
+  passages.flat_map(passage => [passage.first] + passage.rest) == lines
+    and every at, passage in passages {
+      (every line in passage.rest { line.is_indented() and not passage.first.is_heading() })
+        and (at == 0 or passages[at - 1].first.is_heading() or not passage.first.is_indented())
+    }
+}
+
+// The line is just a label, any brackets, a colon and the dialogue.
+spec fn is_opening(line: [u8], opening: Opening) -> Bool {
+  label_end = line.find_where(byte => byte is '[' | ':') else return false
+  rest = line[label_end..]
+  opening.label.size > 0
+    and opening.label == line[..label_end].trim_end_chars(ascii_set(" \t"))
+    and match opening.bracketed {
+      none => rest == ":" + opening.dialogue.bytes
+      some(items) => rest.starts_with("[")
+        and rest[1..].cut(']') is (inside, some(after))
+        and inside == items.bytes
+        and after.trim_start_chars(ascii_set(" ")) == ":" + opening.dialogue.bytes
+    }
+}
+
+// A heading is kept as it's written. A speech has its own label and brackets, and all the rest of
+// its passage for dialogue.
+spec fn is_entry(entry: Entry, passage: Passage) -> Bool {
+  first = passage.first
+  match entry {
+    :heading(text) => first.is_heading() and text == first.text
+    :malformed(_) => not first.is_heading()
+    :speech(speech) => not first.is_heading() and not first.is_indented() and any opening: Opening {
+      is_opening(first.text, opening)
+        and speech.label == opening.label
+        and are_listed(speech.brackets, opening.bracketed)
+        and speech.dialogue
+          == ([opening.dialogue.bytes] + passage.rest.map(line => line.text.bytes)).join("\n")
+    }
+  }
+}
+
+spec fn are_listed(listed: Brackets, bracketed: Str?) -> Bool {
+  items = bracketed else return listed.ratios.is_empty() and listed.room is none
+  brackets.parse(items) returns parsed and parsed == listed
+}
+
 pub fn parse(text: Str) -> List<Entry> {
+  claim any passages: List<Passage> {
+    are_passages(passages, lines_of(text))
+      and result.size == passages.size
+      and every at, entry in result { is_entry(entry, passages[at]) }
+  }
+
   passages_of(lines_of(text)).map(passage => entry_of(passage))
 }
 
 // The lines that aren't skipped.
 fn lines_of(text: Str) -> List<Line> {
+  claim result.map(line => line.text.bytes)
+    == text.bytes.line_list().filter(line => not is_skipped(line))
+
   var lines = List<Line>()
 
   // Str's `lines` would drop a U+FEFF at the start, but the caller has taken off the byte-order
@@ -58,8 +119,12 @@ fn Line.is_heading(self) -> Bool { @text.starts_with("#") }
 fn Line.is_indented(self) -> Bool { @text.starts_with(" ") or @text.starts_with("\t") }
 
 fn passages_of(lines: [Line]) -> List<Passage> {
+  claim are_passages(result, lines)
+
   var passages = List<Passage>()
-  for line in lines {
+  for at, line in lines {
+    invariant are_passages(passages, lines[..at])
+
     if line.is_indented() and edit passages.last() is some(above) and not above.first.is_heading() {
       above.rest.push(line)
     } else {
@@ -71,6 +136,8 @@ fn passages_of(lines: [Line]) -> List<Passage> {
 }
 
 fn entry_of(passage: Passage) -> Entry {
+  claim is_entry(result, passage)
+
   if passage.first.is_heading() { return :heading(passage.first.text) }
 
   speech = speech_of(passage) catch mistake {
@@ -102,6 +169,8 @@ fn speech_of(passage: Passage) -> Speech fails Mistake {
 data Opening { label: Str, bracketed: Str?, dialogue: Str }
 
 fn opening_of(line: Str) -> Opening {
+  claim if succeeds { is_opening(line, result) }
+
   label_end = line.bytes.find_in(ascii_set("[:")) else fail Mistake.no_colon
   label = line[..label_end].trim_end_chars(blanks)
   if label.is_empty() { fail Mistake.no_label }
