@@ -35,6 +35,13 @@ pub spec fn is_measured(
     and are_measures(measured, words, font)
 }
 
+// The speech has no mistake in its marks, has 1 to 500 words, and lacks no width.
+pub spec fn is_sound(speech: Str, font: Font) -> Bool {
+  is_well_marked(chars_of(speech)) and any words: List<dialogue.Word> {
+    words == words_in(chars_of(speech)) and 1 <= words.size <= 500 and has_all(spaced(words), font)
+  }
+}
+
 // The output shows the speech's own words in their best layout.
 pub spec fn is_lettering(
   output: [u8],

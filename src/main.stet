@@ -3,7 +3,7 @@ import cli
 import io
 import system
 import ./choosing { Attempt }
-import ./comic
+import ./comic { is_comic }
 import ./dialogue
 import ./font { Font }
 import ./lengths { Units }
@@ -11,6 +11,7 @@ import ./lettering { is_lettering }
 import ./measuring
 import ./oval { Ratio, Style }
 import ./proofreading
+import ./script
 
 // Breaks one speech into centered lines for the smallest oval balloon. Mark emphasis with
 // *asterisks*. All lengths are in the same unit as the character widths.
@@ -76,6 +77,21 @@ fn run(options: Options) {
             and style.ratio == options.ratio
             and io.printed() is some(output)
             and is_lettering(output, speech, hand, style, options.show_widths)
+        }
+      }
+    }
+  }
+
+  // Likewise for a script.
+  claim if succeeds and options.script {
+    any read_font returned hand {
+      any read_script returned text {
+        any style: Style {
+          style.line_height == options.line_height.units
+            and style.padding == options.padding.units
+            and style.ratio == options.ratio
+            and io.printed() is some(output)
+            and is_comic(output, script.parse(text), hand, style, options.show_widths)
         }
       }
     }

@@ -1,7 +1,7 @@
 // Measures every speech of a script, or else finds all the mistakes that need no search.
 import ./dialogue
 import ./font { Font, Glyph }
-import ./lettering { Measured }
+import ./lettering { Measured, is_measured, is_sound }
 import ./measuring
 import ./script { Entry, Speech }
 
@@ -22,9 +22,36 @@ pub data Mistakes { findings: List<Finding>, missing: List<Glyph> }
 
 type Fault = found(Finding) | lacks(List<Glyph>)
 
+pub spec fn is_clean(entry: Entry, font: Font) -> Bool {
+  match entry {
+    :heading(_) => true
+    :speech(speech) => is_sound(speech.dialogue, font)
+    :malformed(_) => false
+  }
+}
+
+pub spec fn is_piece(piece: Piece, entry: Entry, font: Font) -> Bool {
+  match piece {
+    :heading(text) => entry == :heading(text)
+    :speech(speech, measured) => entry == :speech(speech)
+      and is_measured(speech.dialogue, font, measured.words, measured.ruler.words)
+  }
+}
+
+pub spec fn are_pieces(pieces: [Piece], entries: [Entry], font: Font) -> Bool {
+  pieces.size == entries.size and every at, piece in pieces { is_piece(piece, entries[at], font) }
+}
+
 pub fn proofread(entries: [Entry], font: Font) -> List<Piece> {
+  claim succeeds == every entry in entries { is_clean(entry, font) }
+  claim if succeeds { are_pieces(result, entries, font) }
+
   var pieces = List<Piece>(), findings = List<Finding>(), missing = Set<Glyph>()
-  for entry in entries {
+  for at, entry in entries {
+    invariant pieces.size <= at
+    invariant (pieces.size == at) == every done in entries[..at] { is_clean(done, font) }
+    invariant if pieces.size == at { are_pieces(pieces, entries[..at], font) }
+
     piece = piece_of(entry, font) catch fault {
       match fault {
         :found(finding) => findings.push(finding)
@@ -43,6 +70,9 @@ pub fn proofread(entries: [Entry], font: Font) -> List<Piece> {
 }
 
 fn piece_of(entry: Entry, font: Font) -> Piece fails Fault {
+  claim succeeds == is_clean(entry, font)
+  claim if succeeds { is_piece(result, entry, font) }
+
   match entry {
     :heading(text) => :heading(text)
     :speech(speech) => :speech(speech, measure(speech, font))
