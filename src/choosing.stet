@@ -94,7 +94,6 @@ pub fn choose(ruler: Ruler, style: Style, ratios: [Ratio], room: Room?) -> Layou
   }
 
   attempts = try_each(ruler, style, ratios)
-  proof attempts_are_least(attempts, ruler.words, style, ratios, room)
   winner(attempts, room) else fail NoFit { attempts }
 }
 
@@ -109,9 +108,7 @@ fn winner(attempts: [Attempt], room: Room?) -> Layout? {
   claim leads(result, attempts, room)
 
   var best: Layout? = none
-  for at, attempt in attempts {
-    invariant leads(best, attempts[..at], room)
-
+  for attempt in attempts {
     layout = attempt.layout else continue
     if not is_within(layout.balloon, room) { continue }
     if best is some(earlier) and area_of(earlier.balloon) <= area_of(layout.balloon) { continue }

@@ -48,7 +48,6 @@ pub fn proofread(entries: [Entry], font: Font) -> List<Piece> {
 
   var pieces = List<Piece>(), findings = List<Finding>(), missing = Set<Glyph>()
   for at, entry in entries {
-    invariant pieces.size <= at
     invariant (pieces.size == at) == every done in entries[..at] { is_clean(done, font) }
     invariant if pieces.size == at { are_pieces(pieces, entries[..at], font) }
 

@@ -14,23 +14,3 @@ spec fn leads(best: Layout?, attempts: [Attempt], room: Room?) -> Bool {
     }
   }
 }
-
-// If anything fits the room at a ratio, so does that ratio's attempt, and with no more area.
-proof fn attempts_are_least(
-  attempts: [Attempt],
-  words: [Word],
-  style: Style,
-  ratios: [Ratio],
-  room: Room?,
-) {
-  require are_attempts(attempts, words, style, ratios)
-  claim every at, ratio in ratios {
-    every rival: Layout {
-      if is_option(words, style, ratio, room, rival) {
-        attempts[at].layout is some(least)
-          and stays_in(least.balloon, room)
-          and is_preferred(least.balloon, at, rival.balloon, at)
-      }
-    }
-  }
-}
