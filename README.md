@@ -2,7 +2,7 @@
 
 Breaks one speech of comic dialogue into centered lines for the smallest oval balloon. By your own
 character widths, the lines are short at the top, widest in the middle and short at the bottom,
-unless one or two lines do as well.
+unless one or two lines do as well. With `--script`, it letters [a whole script](#a-whole-script) in one run.
 
 Build it with `stet release -o out/balloon`. Then:
 
@@ -66,9 +66,63 @@ The smallest balloon among all the allowed layouts wins.
   that follows the oval most closely (the least sum of squares of each line's unused room), and then
   the one with the earliest breaks.
 
-The exit code is 1 for a mistake in the speech or the widths or a balloon that's too large, 2 for a bad
-option or an unreadable file, and 3 if the lines couldn't be written. If they go to a pipe that has been
-closed, it ends quietly with 141, as other commands do.
+## A whole script
+
+With `--script`, the input is a script, and each balloon is fitted to its room:
+
+    $ cat page.txt
+    # PAGE 1
+    // She's at the door.
+    1. MARA: I TOLD YOU *NEVER*
+      TO OPEN THAT!
+    2. Joe (off) [3:2, 3:1, max 80x40]: UNBELIEVABLE!
+    $ out/balloon --script page.txt --widths examples/widths.txt --line-height 9 --padding 4
+    # PAGE 1
+
+    1. MARA:
+      I TOLD
+    YOU *NEVER*
+      TO OPEN
+       THAT!
+
+    balloon: 71.009 wide, 47.339 high
+
+    2. Joe (off):
+    UNBELIEVABLE!
+
+    balloon: 77.583 wide, 25.861 high (too brief to taper)
+
+Lines end at LF or CRLF. Each is the first of these that it matches:
+
+- A line that has only spaces and tabs, or begins with `//`, is skipped.
+- One that begins with `#` is a heading. It ends the speech above, and is printed as written.
+- One that begins with a space or a tab goes on with the speech above. It's a mistake if there's none
+  since the last heading or the start.
+- Any other has to start a speech: a label, optional brackets, a colon and dialogue. The label is all
+  before the first `[` or `:`, without trailing spaces and tabs. It can't be empty, and may repeat.
+
+Labels and headings have no marks and need no widths. Each speech's dialogue is read by itself, by the
+rules above. A script may have any number of speeches, but needs one.
+
+**Brackets** hold items in any order, with commas between: ratios as `--ratio` takes them, and at most one
+`max WxH`, the room, with two lengths above 0. Spaces may surround an item and follow the brackets. With no
+ratio listed, `--ratio` applies. Each ratio gives its smallest balloon, which fits if it's within the size
+limit and is no wider or higher than the room. Of those that fit, the least width times height wins, and
+then the first listed. Under its label, a speech prints just what it would alone at that ratio.
+
+**Mistakes** are all reported at once, in order and with `line N of the script`, and nothing is printed.
+First come the malformed lines, and the speeches with a mistake in their marks, no words or too many, with
+one message each. N is where the speech starts, or for marks, where the mistake is. A last message lists
+the widths that the other speeches lack. Only if there's none of those, each speech that no ratio fits is
+reported, as Joe's would be with `max 70x40`:
+
+    balloon: line 5 of the script: no ratio fits in 70x40: 3:2 needs 69.81 wide, 46.54 high; 3:1 needs 77.583 wide, 25.861 high
+
+## Exit codes
+
+The exit code is 1 for a mistake in the speech, the script or the widths or a balloon that's too large, 2
+for a bad option or an unreadable file, and 3 if the lines couldn't be written. If they go to a pipe that
+has been closed, it ends quietly with 141, as other commands do.
 
 ## What's proved, and what's tested
 
@@ -98,10 +152,27 @@ src/lettering.stet):
 - Reading the marks and searching for the balloon never panic. Those steps, measuring and writing the
   report always come to an end, though there's no limit on how long that takes.
 
+Proved for any script, from its text to standard output (start at src/comic.stet):
+
+- **Reading.** Every line that isn't skipped belongs to exactly one heading, speech or malformed line, in
+  order. A speech has its own label and brackets, and its dialogue is all that follows the colon and all
+  its indented lines.
+- **Every speech, or nothing.** The output is each heading and each speech once and in order, with a blank
+  line between each two, and nothing else. A speech is its label and then its dialogue at the winning ratio,
+  for which all that's proved above of a printed speech holds. A refused script prints nothing.
+- **Room.** No balloon exceeds its room. No allowed layout that fits the room, at any of the speech's
+  ratios, has less area, or as much at a ratio that's listed earlier.
+- **Refusals.** Once both files are read, a script is refused only if it has no speech, a malformed line,
+  or a speech that would be refused alone for its marks, words or widths, or that has no allowed layout in
+  its room at any of its ratios. Only that last refusal comes after a search.
+
 The proofs stop at these jobs, which are only tested:
 
 - Reading the options and the two files, including the check for UTF-8 and the byte-order mark.
 - Splitting the widths file into rows and columns, reading a character's name, and which files are refused.
+- Telling a heading or an indented line by its first character, reading the items in the brackets, and that
+  a well-formed line is never taken for a malformed one.
+- That a script's messages cover all its mistakes, in order, and list the right widths and sizes.
 - Reading a number, and writing a length's digits. It's proved which lengths are printed.
 - How many spaces center each line in the terminal.
 - The exit codes and the messages: their wording, their line numbers, which mistake they name, and how
@@ -109,7 +180,8 @@ The proofs stop at these jobs, which are only tested:
 
 The tests compare whole layouts with a fitter that tries every set of breaks on up to 12 words, and with
 one that ranks every layout that fits on 25 to 40. They also compare all that the command prints with a
-model's output, on drawn speeches, widths files and options.
+model's output, on drawn speeches, widths files and options. What a drawn script prints is compared, byte for
+byte, with what its speeches print alone.
 
 That the other steps never panic isn't proved. Sums of widths are checked for overflow as the program
 runs, which would stop it at a speech of over nine billion characters. The word limit doesn't rule that
@@ -119,3 +191,6 @@ Time grows much faster than the speech does. At 3:2, an ordinary speech of 500 w
 a second, and one that ends in a scream of 80 letters a fifth. At 1:3 they take up to 4 s, and at 1:20
 about 15 s. An enormous word is slower still: 500 words that end in one of 2,000 letters take two and a
 half minutes at 3:2.
+
+A script takes as long as its speeches would alone at each of their ratios. With up to 30 words and three
+ratios each, 500 speeches take under a tenth of a second, and 50,000 take 6 s and about 100 MB.

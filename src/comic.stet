@@ -116,7 +116,9 @@ pub fn letter(text: Str, font: Font, style: Style, show_widths: Bool) -> Text
     any entry in script.parse(text) { is_misfit(entry, font, style) }
   }
 
+  // What can be found without a search doesn't wait for one.
   claim if fails Mistakes(_) { fitting.fit never called }
+  claim if fails NoSpeeches(_) { fitting.fit never called }
 
   entries = script.parse(text)
   pieces = proofreading.proofread(entries, font)
