@@ -2,8 +2,8 @@
 
 ## Open questions about the spec
 
-- Should several indented lines in a row, with no speech above them, each get a message? For now the
-  first counts as the malformed line and the rest as its indented lines, so there's one message.
+- May a step round a size up past the limit of 1,000,000? For now the limit is on the size that's
+  printed, so that balloon is too large, as one of 700,000 is with a step of 600,000.
 
 ## Rules that must always hold
 
@@ -13,8 +13,8 @@
    of that speech could do that. One line or two are always allowed, whichever is wider.
 4. Every corner of every line is inside the padded oval, at the size that's printed. The padded oval is
    the balloon with the padding taken off its top, bottom, left and right.
-5. No layout that rules 2 and 3 allow fits a smaller balloon of my proportions. So letting one or two
-   lines compete never makes a balloon larger.
+5. No layout that rules 2 and 3 allow fits a smaller balloon of my proportions, before any rounding to a
+   step. So letting one or two lines compete never makes a balloon larger.
 6. A character that I gave no width for is reported, and never guessed at. The report names just the
    missing characters, each in the face that's missing.
 7. The size ends with ` (too brief to taper)` exactly when no printed line is wider than both the top
@@ -23,9 +23,13 @@
    in the marks is reported ahead of that, and that ahead of the missing widths of rule 6.
 9. Every speech of a script comes out once, in order, under its own label, exactly as it would alone at
    its winning ratio, or else nothing is printed.
-10. No balloon of a script exceeds its room, and none of its ratios that fits has less area.
+10. No balloon of a script exceeds its room, and none of its ratios that fits has less area. Both go by
+    the size that's printed, which is the rounded one if there's a step.
 11. One run reports all of a script's malformed lines, refused speeches and missing widths, before any
     search. Only if there are none does it report the speeches that no ratio fits, and then all of them.
+12. With a step, every balloon's width and height are whole numbers of steps, and each is less than one
+    step above what its lines need at its ratio. At any one ratio, a step changes only the size.
+13. Without a step, no size is rounded beyond a thousandth.
 
 ## Other rules that a user would notice
 
@@ -52,6 +56,7 @@
 - A carriage return ends a script's line only if a line feed follows it.
 - Brackets end at the first `]`. A tab in or after them is a mistake, and so is any spelling of the room
   but `max`, one space and `WxH`, such as `max 80 x 40` or `MAX 80X40`. A ratio may be listed twice.
+- Several indented lines in a row with no speech above them get one message, at the first.
 - The dialogue of a malformed line isn't read, so its marks and widths are checked once the line is mended.
 - A script with no speech is refused with no line number, and only if it has no malformed line, which
   may have been meant as one.
