@@ -384,6 +384,15 @@ test "a script's mistakes are reported in order, ahead of what doesn't fit" with
   })
 }
 
+test "indented lines in a row with no speech above get one message, at the first" with scenarios {
+  with_tool(() => {
+    expect run_command("--script {usual}", input: "# PAGE 1\n  NO!\n  NO!\nJOE: NO!\n") == refusal(
+      1,
+      "line 2 of the script: this line is indented, but there's no speech for it to go on with",
+    )
+  })
+}
+
 test "a script has to be readable, be UTF-8 and have a speech" with scenarios {
   with_tool(() => {
     expect run_command("--script {usual} x")
