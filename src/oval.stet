@@ -25,7 +25,8 @@ pub Ratio is FromText {
   }
 }
 
-pub data Style { line_height: Positive, padding: Length, ratio: Ratio }
+// Sizes are given in whole steps. Every length is whole thousandths, so a step of 1 rounds nothing.
+pub data Style { line_height: Positive, padding: Length, ratio: Ratio, step: Positive = 1 }
 
 // An ellipse, by its full width and height.
 pub data Oval { width: Length, height: Length }
