@@ -1,8 +1,9 @@
-// Tries each ratio of a speech, and chooses the balloon of least area that fits its room.
+// Tries each ratio of a speech, and chooses the balloon of least area that fits its room. Each
+// is judged by the size that would be printed, which is in whole steps.
 import ./brackets { Room }
-import ./fitting { Layout, is_allowed, is_best, is_too_small }
-import ./lengths { max_length }
-import ./oval { Oval, Ratio, Style, has_proportions }
+import ./fitting { Layout }
+import ./oval { Oval, Ratio, Style }
+import ./rounding { is_candidate, is_over_limit, is_rounded_best }
 import ./ruler { Ruler, Word }
 
 part proofs/choosing
@@ -28,9 +29,7 @@ pub spec fn is_option(
   room: Room?,
   layout: Layout,
 ) -> Bool {
-  is_allowed(words, Style { ..style, ratio }, layout.breaks, layout.balloon)
-    and has_proportions(layout.balloon, ratio)
-    and stays_in(layout.balloon, room)
+  is_candidate(words, Style { ..style, ratio }, layout) and stays_in(layout.balloon, room)
 }
 
 // One balloon has less area than the other, or as much and a ratio that's listed no later.
@@ -50,7 +49,7 @@ pub spec fn is_winner(
   layout: Layout,
 ) -> Bool {
   0 <= at < ratios.size
-    and is_best(words, Style { ..style, ratio: ratios[at] }, layout)
+    and is_rounded_best(words, Style { ..style, ratio: ratios[at] }, layout)
     and stays_in(layout.balloon, room)
     and every rival_at, ratio in ratios {
       every rival: Layout {
@@ -75,8 +74,8 @@ pub spec fn are_attempts(
 ) -> Bool {
   attempts.size == ratios.size and every at, attempt in attempts {
     attempt.ratio == ratios[at] and match attempt.layout {
-      some(layout) => is_best(words, Style { ..style, ratio: ratios[at] }, layout)
-      none => is_too_small(words, Style { ..style, ratio: ratios[at] }, max_length)
+      some(layout) => is_rounded_best(words, Style { ..style, ratio: ratios[at] }, layout)
+      none => is_over_limit(words, Style { ..style, ratio: ratios[at] })
     }
   }
 }
@@ -100,7 +99,7 @@ pub fn choose(ruler: Ruler, style: Style, ratios: [Ratio], room: Room?) -> Layou
 fn try_each(ruler: Ruler, style: Style, ratios: [Ratio]) -> List<Attempt> {
   claim are_attempts(result, ruler.words, style, ratios)
 
-  ratios.map(ratio => Attempt { ratio, layout: fitting.fit(ruler, Style { ..style, ratio }) })
+  ratios.map(ratio => Attempt { ratio, layout: rounding.fit(ruler, Style { ..style, ratio }) })
 }
 
 // Returns none if no attempt fits. The first of those with the least area wins.

@@ -1,13 +1,13 @@
 // The whole job, from the text of a speech to the text of the report. Its claims join up those of
 // each stage.
 import ./dialogue { BadMarkup, spaced }
-import ./fitting { Layout, is_best, is_too_small }
+import ./fitting { Layout }
 import ./font { Font }
-import ./lengths { max_length }
 import ./markup { chars_of, is_well_marked, words_in }
 import ./measuring { MissingWidths, are_measures, has_all, lacking }
 import ./oval { Style }
 import ./report
+import ./rounding { is_over_limit, is_rounded_best }
 import ./ruler { Ruler }
 
 pub const max_words = 500
@@ -42,7 +42,7 @@ pub spec fn is_sound(speech: Str, font: Font) -> Bool {
   }
 }
 
-// The output shows the speech's own words in their best layout.
+// The output shows the speech's own words in their best layout, with its size in whole steps.
 pub spec fn is_lettering(
   output: [u8],
   speech: Str,
@@ -54,7 +54,7 @@ pub spec fn is_lettering(
     any measured: List<ruler.Word> {
       any layout: Layout {
         is_measured(speech, font, words, measured)
-          and is_best(measured, style, layout)
+          and is_rounded_best(measured, style, layout)
           and report.shows(output, words, measured, layout, show_widths)
       }
     }
@@ -83,7 +83,7 @@ pub fn letter(speech: Str, font: Font, style: Style, show_widths: Bool) -> Text
   claim if fails Refusal.too_large {
     any words: List<dialogue.Word> {
       any measured: List<ruler.Word> {
-        is_measured(speech, font, words, measured) and is_too_small(measured, style, max_length)
+        is_measured(speech, font, words, measured) and is_over_limit(measured, style)
       }
     }
   }
@@ -92,7 +92,7 @@ pub fn letter(speech: Str, font: Font, style: Style, show_widths: Bool) -> Text
   claim if fails TooManyWords(_) { fitting.fit never called }
 
   Measured { words, ruler } = measure(speech, font)
-  layout = fitting.fit(ruler, style) else fail Refusal.too_large
+  layout = rounding.fit(ruler, style) else fail Refusal.too_large
   report.text(words, ruler, layout, show_widths)
 }
 

@@ -18,9 +18,10 @@ import ./script
 data Options {
   speech: cli.FileOrDash?,  // the dialogue, or standard input if there's none
   widths: cli.File,  // regular and emphasized widths, in lines such as "A 6.2 6.9"
-  line_height: LineHeight,  // the height of each line
+  line_height: PositiveUnits,  // the height of each line
   padding: Padding,  // the margin between the text's oval and the balloon's outline
   ratio: Ratio = Ratio { across: 3000, down: 2000 },  // the balloon's width to its height
+  step: PositiveUnits = 0.001,  // round each balloon's width and height up to whole steps
   show_widths: Bool,  // print each line's measured width beside it
   script: Bool,  // read a whole script, with lines such as "JOE [3:2, 3:1, max 80x40]: NO!"
 }
@@ -30,10 +31,11 @@ Options is cli.Cli {
   widths as "-w --widths FILE",
   line_height as "-l --line-height LENGTH",
   padding as "-p --padding LENGTH",
-  ratio as "-r --ratio W:H"
+  ratio as "-r --ratio W:H",
+  step as "--step LENGTH"
 }
 
-type LineHeight = Units where 0 < it <= 1_000_000, "must be above 0 and at most 1000000"
+type PositiveUnits = Units where 0 < it <= 1_000_000, "must be above 0 and at most 1000000"
 type Padding = Units where 0 <= it <= 1_000_000, "must be from 0 to 1000000"
 
 // Why a run printed no balloon.
@@ -75,6 +77,7 @@ fn run(options: Options) {
           style.line_height == options.line_height.units
             and style.padding == options.padding.units
             and style.ratio == options.ratio
+            and style.step == options.step.units
             and io.printed() is some(output)
             and is_lettering(output, speech, hand, style, options.show_widths)
         }
@@ -90,6 +93,7 @@ fn run(options: Options) {
           style.line_height == options.line_height.units
             and style.padding == options.padding.units
             and style.ratio == options.ratio
+            and style.step == options.step.units
             and io.printed() is some(output)
             and is_comic(output, script.parse(text), hand, style, options.show_widths)
         }
@@ -113,6 +117,7 @@ fn run(options: Options) {
     line_height: options.line_height.units,
     padding: options.padding.units,
     ratio: options.ratio,
+    step: options.step.units,
   }
 
   hand = read_font(options.widths.path())
