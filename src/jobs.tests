@@ -28,6 +28,7 @@ pub type Job {
   widths: Map<Letter, Int>,
   style: Style,
   shows_widths: Bool,
+  step: Int? = none,
 }
 
 // A job of up to 40 words, whose widths are all given.
@@ -74,10 +75,17 @@ pub fn Job.lose_widths(edit self, edit rng: Rng) {
   }
 }
 
+// Asks for a step: a fine or a coarse one, or one that divides this height, or just fails to.
+pub fn Job.add_step(edit self, height: Int, edit rng: Rng) {
+  steps = [1 + rng.below(1000), 500 * (1 + rng.below(100)), height.gcd(360), height - 1, height]
+  @step = steps[rng.below(steps.size)]
+}
+
 pub fn Job.options(self) -> Text {
   ratio = "{decimal(@style.ratio.across)}:{decimal(@style.ratio.down)}"
+  step = @step.map(length => " --step {decimal(length)}") else ""
   flag = if @shows_widths { " --show-widths" } else { "" }
-  "-l {decimal(@style.line_height)} -p {decimal(@style.padding)} -r {ratio}{flag}"
+  "-l {decimal(@style.line_height)} -p {decimal(@style.padding)} -r {ratio}{step}{flag}"
 }
 
 pub fn Job.widths_file(self, edit rng: Rng) -> Text {
@@ -129,7 +137,8 @@ pub fn Job.missing(self) -> List<Text> {
   names
 }
 
-// What should be printed if the smallest balloon is this high, or none if it isn't.
+// What should be printed if the smallest balloon is this high before any rounding, or none if it
+// isn't.
 pub fn Job.output(self, height: Int) -> Text? {
   measured = List.filled_by(@words.size, at => {
     space = @words.get(at + 1).map(next => space_between(@words[at], next))
@@ -156,7 +165,12 @@ pub fn Job.output(self, height: Int) -> Text? {
   width = model.balloon_of(height, @style).width
   tapers = model.is_short_long_short(lines.map(line => @width_of(line)))
   remark = if tapers { "" } else { " (too brief to taper)" }
-  output + "\nballoon: {decimal(width)} wide, {decimal(height)} high{remark}\n"
+  output + "\nballoon: {@size_of(width)} wide, {@size_of(height)} high{remark}\n"
+}
+
+fn Job.size_of(self, need: Int) -> Text {
+  step = @step else return decimal(need)
+  decimal(if need % step == 0 { need } else { need - need % step + step })
 }
 
 fn Job.width_of(self, letters: [Letter]) -> Int {

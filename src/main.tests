@@ -608,6 +608,18 @@ test "a drawn job prints exactly what the model does" (seed: u64) with scenarios
   )
 }
 
+test "with a step, a drawn job prints exactly what the model does" (seed: u64) with scenarios {
+  var rng = random.new(seed)
+  with_tool(() => {
+    var job = jobs.draw(edit rng)
+    height = printed_height(run_job(job, edit rng).stdout)
+    job.add_step(height, edit rng)
+    result = run_job(job, edit rng)
+    expect result.exit_code == 0 and result.stderr == ""
+    expect job.output(height) == result.stdout
+  })
+}
+
 test "a drawn job is refused with just the widths that it lacks" (seed: u64) with scenarios {
   var rng = random.new(seed)
   with_tool(
@@ -630,10 +642,9 @@ fn reported_lines(stderr: Str) -> List<Int?> {
     .map(message => message.trim_prefix("balloon: line ").cut_text(" of the script: ").0.to_int())
 }
 
-test "a drawn script prints what its speeches do alone, or names its bad lines" (seed: u64)
-    with scenarios {
-  var rng = random.new(seed)
-  options = usual + ["", " --show-widths"][rng.below(2)]
+// Runs a drawn script, and each of its speeches alone, with these options among others.
+fn check_drawn_script(given: Str, edit rng: random.Rng) {
+  options = given + ["", " --show-widths"][rng.below(2)]
   ratio = ["", " -r 5:4"][rng.below(2)]
   with_tool(() => {
     draft = drafts.draw(edit rng, (said, listed) => {
@@ -649,6 +660,19 @@ test "a drawn script prints what its speeches do alone, or names its bad lines" 
       expect reported_lines(result.stderr) == bad_lines.map(line => some(line))
     }
   })
+}
+
+test "a drawn script prints what its speeches do alone, or names its bad lines" (seed: u64)
+    with scenarios {
+  var rng = random.new(seed)
+  check_drawn_script(usual, edit rng)
+}
+
+test "with a step, a drawn script still prints what its speeches do alone" (seed: u64)
+    with scenarios {
+  var rng = random.new(seed)
+  step = ["0.007", "0.5", "1", "2.25", "10", "40"][rng.below(6)]
+  check_drawn_script("{usual} --step {step}", edit rng)
 }
 
 test "any jumble of a script's signs is either lettered or refused" (seed: u64) with scenarios {

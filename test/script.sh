@@ -6,7 +6,7 @@ printf 'space 2.6\nI 2.2\nA 5.6\nW 7.6\n' > widths
 
 # Letters standard input. The limit is in seconds of processor time, so a busy machine doesn't fail it.
 letter() {
-  (ulimit -t 30 && "$PROGRAM" --script -w widths -l 9 -p 4 > out 2> err)
+  (ulimit -t 30 && "$PROGRAM" --script -w widths -l 9 -p 4 "$@" > out 2> err)
 }
 
 refuse() {
@@ -31,6 +31,11 @@ letter < script
 sed 's/ \[.*\]//; s/^ //' script > expected
 grep -v '^balloon: ' out | tr -s ' ' '\n' | sed '/^$/d' | diff expected -
 [ "$(grep -c '^balloon: ' out)" = 2000 ]
+
+# With a step, every one of those sizes is on the grid.
+letter --step 0.5 < script
+grep -v '^balloon: ' out | tr -s ' ' '\n' | sed '/^$/d' | diff expected -
+[ "$(grep -cE '^balloon: [0-9]+(\.5)? wide, [0-9]+(\.5)? high' out)" = 2000 ]
 
 # However many mistakes there are, each has its line.
 seq 100000 > expected
