@@ -93,6 +93,7 @@ pub fn choose(ruler: Ruler, style: Style, ratios: [Ratio], room: Room?) -> Layou
   }
 
   attempts = try_each(ruler, style, ratios)
+  proof attempts_are_least(attempts, ruler.words, style, ratios)
   winner(attempts, room) else fail NoFit { attempts }
 }
 

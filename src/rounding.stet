@@ -1,9 +1,11 @@
 // Gives a speech's smallest balloon in whole steps. The search doesn't know of the step, so no
 // break moves.
-import ./fitting { Layout, is_allowed, is_best }
-import ./lengths { Length }
-import ./oval { Oval, Positive, Style, has_proportions }
-import ./ruler { Ruler, Word }
+import ./fitting { Layout, is_allowed, is_best, is_too_small }
+import ./lengths { Length, max_length }
+import ./oval { Oval, Positive, Style, has_proportions, holds_stack }
+import ./ruler { Ruler, Word, line_widths }
+
+part proofs/rounding
 
 // The size is a whole number of steps, and covers the need with less than one step to spare.
 pub spec fn is_rounded_up(size: Int, need: Int, step: Positive) -> Bool {
@@ -37,6 +39,38 @@ pub spec fn is_rounded_best(words: [Word], style: Style, layout: Layout) -> Bool
 // No allowed balloon is within the size limit once it's rounded, since every Oval is within it.
 pub spec fn is_over_limit(words: [Word], style: Style) -> Bool {
   every layout: Layout { not is_candidate(words, style, layout) }
+}
+
+// Though rounding shifts the proportions, every corner is still inside the padded oval.
+pub proof fn rounded_balloon_holds(words: [Word], style: Style, layout: Layout) {
+  require is_rounded_best(words, style, layout)
+  claim is_allowed(words, style, layout.breaks, layout.balloon)
+
+  widths = line_widths(words, layout.breaks)
+  prove every need: Oval {
+    if holds_stack(need, style, widths) and is_rounding(layout.balloon, need, style.step) {
+      holds_stack(layout.balloon, style, widths)
+    }
+  } by {
+    if holds_stack(need, style, widths) and is_rounding(layout.balloon, need, style.step) {
+      oval.larger_balloon_holds(need, layout.balloon, style, widths)
+    }
+  }
+}
+
+// The layout that's rounded is the best one with no step.
+pub proof fn step_moves_no_break(words: [Word], style: Style, best: Layout) {
+  claim is_best(words, style, best) == is_best(words, Style { ..style, step: 1 }, best)
+}
+
+// With no step, the rules above are those for exact sizes.
+pub proof fn no_step_changes_nothing(words: [Word], style: Style, layout: Layout) {
+  require style.step == 1
+  claim is_rounded_best(words, style, layout) == is_best(words, style, layout)
+  claim is_over_limit(words, style) == is_too_small(words, style, max_length)
+  claim is_candidate(words, style, layout)
+    == (is_allowed(words, style, layout.breaks, layout.balloon)
+      and has_proportions(layout.balloon, style.ratio))
 }
 
 // Returns none if the balloon is over the size limit, before it's rounded or after.

@@ -80,7 +80,13 @@ pub proof fn higher_balloon_holds(small: Oval, large: Oval, style: Style, widths
   require small.height <= large.height, holds_stack(small, style, widths)
   claim holds_stack(large, style, widths)
 
-  prove small.width <= large.width
+  larger_balloon_holds(small, large, style, widths)
+}
+
+pub proof fn larger_balloon_holds(small: Oval, large: Oval, style: Style, widths: [Int]) {
+  require small.width <= large.width, small.height <= large.height
+  require holds_stack(small, style, widths)
+  claim holds_stack(large, style, widths)
 
   margin = 2 * style.padding
   (width, height) = (small.width - margin, small.height - margin)
