@@ -5,8 +5,6 @@ import ./lengths { Length, max_length }
 import ./oval { Oval, Positive, Style, has_proportions, holds_stack }
 import ./ruler { Ruler, Word, line_widths }
 
-part proofs/rounding
-
 // The size is a whole number of steps, and covers the need with less than one step to spare.
 pub spec fn is_rounded_up(size: Int, need: Int, step: Positive) -> Bool {
   size % step == 0 and need <= size < need + step

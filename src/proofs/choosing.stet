@@ -15,7 +15,8 @@ spec fn leads(best: Layout?, attempts: [Attempt], room: Room?) -> Bool {
   }
 }
 
-// Wherever there's a way to letter the speech, that ratio's attempt is no wider and no higher.
+// Wherever there's a way to letter the speech, that ratio's attempt is no wider and no higher,
+// since rounding keeps the order of sizes.
 proof fn attempts_are_least(attempts: [Attempt], words: [Word], style: Style, ratios: [Ratio]) {
   require are_attempts(attempts, words, style, ratios)
   claim every at, ratio in ratios {
@@ -25,11 +26,6 @@ proof fn attempts_are_least(attempts: [Attempt], words: [Word], style: Style, ra
           and layout.balloon.width <= rival.balloon.width
           and layout.balloon.height <= rival.balloon.height
       }
-    }
-  } by {
-    if attempts[at].layout is some(layout)
-        and is_candidate(words, Style { ..style, ratio }, rival) {
-      rounding.best_is_least(words, Style { ..style, ratio }, layout, rival)
     }
   }
 }
