@@ -30,6 +30,16 @@ Use any one unit for all lengths. Every number, the ratio's too, can have up to 
 be up to 1,000,000. The balloon's height is the least that works, to a thousandth, and its width is
 rounded up to a thousandth. Neither can be over 1,000,000.
 
+## Sizes in whole steps
+
+`--step LENGTH` rounds that width and that height up to a whole number of steps, each by itself, which may
+shift the proportions. With `--step 0.5`, the balloon above is `99 wide, 66 high`, and with `--step 5` it's
+`100 wide, 70 high`. A size that's already in whole steps stays as it is. The step has to be above 0, and the
+default of 0.001 rounds nothing.
+
+At any one ratio, the lines, their widths and the remark about tapering are the same with any step. The limit
+of 1,000,000 applies to the rounded size.
+
 ## The speech
 
 - Put `*asterisks*` around emphasis, which may be part of a word or several words. Write `\*` for an
@@ -110,6 +120,10 @@ ratio listed, `--ratio` applies. Each ratio gives its smallest balloon, which fi
 limit and is no wider or higher than the room. Of those that fit, the least width times height wins, and
 then the first listed. Under its label, a speech prints just what it would alone at that ratio.
 
+With `--step`, all of that goes by the rounded sizes, and so does the message below. So a step can change which
+ratio wins, and with it the lines, or leave none that fits: a width of 77.583 fits a room that's 77.9 wide, but
+not once it's rounded to 78.
+
 **Mistakes** are all reported at once, in order and with `line N of the script`, and nothing is printed.
 First come the malformed lines, and the speeches with a mistake in their marks, no words or too many, with
 one message each. N is where the speech starts, or for marks, where the mistake is. A last message lists
@@ -140,13 +154,17 @@ src/lettering.stet):
 - **Shape.** The lines never narrow and then widen again. On three lines or more, some line is wider than
   both the top and the bottom line, unless no breaks could do that.
 - **The remark** about tapering is printed exactly when no printed line is wider than both of those.
-- **Fit.** Every corner of every line is in or on the padded oval, and the balloon has your proportions.
-- **Size.** No breaks that meet those rules fit a lower balloon of those proportions. So the balloon is
-  never larger than if every speech that can taper had to.
+- **Fit.** Every corner of every line is in or on the padded oval, at the size that's printed. Before it's
+  rounded to a step, the balloon has your proportions.
+- **Size.** No breaks that meet those rules fit a lower balloon of those proportions than that one. So the
+  balloon is never larger than if every speech that can taper had to.
+- **Steps.** The printed width and height are whole numbers of steps. Each is at least that smallest balloon's,
+  and less than one step above it. The lines are that balloon's, whatever the step. A step of 0.001 changes
+  nothing.
 - **Ties** are settled in the order above, for a speech of any length.
 - **Refusals.** Once both files are read, a speech is refused only if it breaks a rule for marks, has no
-  words or over 500, lacks a width or fits no balloon up to the limit. No part of a balloon is printed
-  before that.
+  words or over 500, lacks a width or fits no balloon that's within the limit once it's rounded. No part of a
+  balloon is printed before that.
 - **The word limit.** A speech of over 500 words is refused for that, with no search, unless its marks have
   a mistake. The refusal has the speech's count of words.
 - Reading the marks and searching for the balloon never panic. Those steps, measuring and writing the
@@ -161,14 +179,15 @@ Proved for any script, from its text to standard output (start at src/comic.stet
   line between each two, and nothing else. A speech is its label and then its dialogue at the winning ratio,
   for which all that's proved above of a printed speech holds. A refused script prints nothing.
 - **Room.** No balloon exceeds its room. No allowed layout that fits the room, at any of the speech's
-  ratios, has less area, or as much at a ratio that's listed earlier.
+  ratios, has less area, or as much at a ratio that's listed earlier. All those sizes are the rounded ones.
 - **Refusals.** Once both files are read, a script is refused only if it has no speech, a malformed line,
   or a speech that would be refused alone for its marks, words or widths, or that has no allowed layout in
   its room at any of its ratios. Only that last refusal comes after a search.
 
 The proofs stop at these jobs, which are only tested:
 
-- Reading the options and the two files, including the check for UTF-8 and the byte-order mark.
+- Reading the options and the two files, including the options' defaults, the check for UTF-8 and the
+  byte-order mark.
 - Splitting the widths file into rows and columns, reading a character's name, and which files are refused.
 - Telling a heading or an indented line by its first character, reading the items in the brackets, and that
   a well-formed line is never taken for a malformed one.
