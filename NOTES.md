@@ -29,7 +29,6 @@
     search. Only if there are none does it report the speeches that no ratio fits, and then all of them.
 12. With a step, every balloon's width and height are whole numbers of steps, and each is less than one
     step above what its lines need at its ratio. At any one ratio, a step changes only the size.
-13. Without a step, no size is rounded beyond a thousandth.
 
 ## Other rules that a user would notice
 
