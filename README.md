@@ -140,57 +140,63 @@ has been closed, it ends quietly with 141, as other commands do.
 
 ## What's proved, and what's tested
 
-Proved, for any speech, widths and options, from the speech's text to standard output (start at
-src/lettering.stet):
+The proofs take your options, your widths and a script's ratios and rooms as the program has read them. That it
+reads them correctly is [only tested](#only-tested), and so are its error messages.
 
-- **Words.** The speech is read by the rules above for marks, escapes and gaps, which src/markup.stet
-  spells out. Read by the same rules, the printed lines give every word once, whole, in order and with
-  its emphasis. The output is those lines, their widths if you ask, and the size, with nothing else.
-- **Widths.** The program has every width that a row of your file gives, in that character and face,
-  and no other. A line's width is the sum of its characters' and spaces' widths, and a space is
-  emphasized exactly when the characters on both sides are.
-- **Missing widths.** A speech that needs a width you didn't give gets no balloon. The list has just
-  the missing characters, each in the face that's missing, once and in the order that they appear.
+### Proved for any speech
+
+The claims start at src/lettering.stet.
+
+- **Words.** The speech is read by the rules above for asterisks, backslashes and where words end. Read by the
+  same rules, the printed lines give every word once, whole, in order and with its emphasis. The output is those
+  lines, their widths if you ask, and the size, with nothing else.
+- **Widths.** A line's width is the sum of your widths for its characters and spaces, each regular or emphasized.
+  A space is emphasized exactly when the characters on both sides are.
+- **Missing widths.** A speech that needs a width you didn't give gets no balloon. The list has just the regular
+  and emphasized widths that it lacks, once each and in the order that they appear.
 - **Shape.** The lines never narrow and then widen again. On three lines or more, some line is wider than
   both the top and the bottom line, unless no breaks could do that.
-- **The remark** about tapering is printed exactly when no printed line is wider than both of those.
-- **Fit.** Every corner of every line is in or on the padded oval, at the size that's printed. Before it's
-  rounded to a step, the balloon has your proportions.
-- **Size.** No breaks that meet those rules fit a lower balloon of those proportions than that one. So the
-  balloon is never larger than if every speech that can taper had to.
-- **Steps.** The printed width and height are whole numbers of steps. Each is at least that smallest balloon's,
-  and less than one step above it. The lines are that balloon's, whatever the step. A step of 0.001 changes
-  nothing.
-- **Ties** are settled in the order above, for a speech of any length.
-- **Refusals.** Once both files are read, a speech is refused only if it breaks a rule for marks, has no
-  words or over 500, lacks a width or fits no balloon that's within the limit once it's rounded. No part of a
-  balloon is printed before that.
-- **The word limit.** A speech of over 500 words is refused for that, with no search, unless its marks have
-  a mistake. The refusal has the speech's count of words.
-- Reading the marks and searching for the balloon never panic. Those steps, measuring and writing the
-  report always come to an end, though there's no limit on how long that takes.
+- **The remark** about tapering is printed exactly when no line is wider than both the top and the bottom line.
+- **Fit.** Every corner of every line is in or on the padded oval, at the size that's printed.
+- **Size.** Before it's rounded to a step, the balloon has your proportions, to a thousandth. No smaller balloon
+  of those proportions holds the speech in an allowed shape.
+- **Ties** in that smallest balloon are settled in [the order above](#brief-speeches-and-ties).
+- **Steps.** The printed width and height are the smallest balloon's, each rounded up to a whole number of steps,
+  which adds less than one step. At any one ratio, a step moves no break. A step of 0.001 changes nothing.
+- **Refusals.** Once the options and the files are accepted, a speech is refused only if it has a mistake in its
+  marks, has no words or over 500, lacks a width, or needs a balloon whose rounded size is over the limit.
+  No part of a refused speech's balloon is printed.
+- **The word limit.** A speech of over 500 words is refused with its count, before any search. Only a mistake
+  in its marks comes ahead of that.
+- **No crash or endless search.** Reading the marks and searching for the balloon never crash. Lettering a speech
+  always comes to an end, though there's no limit on how long that takes.
 
-Proved for any script, from its text to standard output (start at src/comic.stet):
+### Proved for any script
 
-- **Reading.** Every line that isn't skipped belongs to exactly one heading, speech or malformed line, in
-  order. A speech has its own label and brackets, and its dialogue is all that follows the colon and all
-  its indented lines.
+The claims start at src/comic.stet.
+
+- **Reading.** No line is lost. Apart from blank lines and comments, each belongs to exactly one heading or speech,
+  in order, or else the script is refused. A speech has its own label and brackets, and its dialogue is all that
+  follows the colon and all its indented lines.
 - **Every speech, or nothing.** The output is each heading and each speech once and in order, with a blank
-  line between each two, and nothing else. A speech is its label and then its dialogue at the winning ratio,
-  for which all that's proved above of a printed speech holds. A refused script prints nothing.
-- **Room.** No balloon exceeds its room. No allowed layout that fits the room, at any of the speech's
-  ratios, has less area, or as much at a ratio that's listed earlier. All those sizes are the rounded ones.
-- **Refusals.** Once both files are read, a script is refused only if it has no speech, a malformed line,
-  or a speech that would be refused alone for its marks, words or widths, or that has no allowed layout in
-  its room at any of its ratios. Only that last refusal comes after a search.
+  line between each two, and nothing else. Under its label, a speech is lettered at its winning ratio, by all the
+  rules above. No part of a refused script is printed.
+- **Room.** No balloon exceeds its room. Of all the allowed layouts that fit the room at any of the speech's
+  ratios, the printed one has the least area, and a tie goes to the ratio that's listed first. All of that goes
+  by the rounded sizes.
+- **Refusals.** Once the options and the files are accepted, a script is refused only if it has no speech, a line
+  that's taken as malformed, a speech that would be refused alone for its marks, words or widths, or a speech that
+  no ratio fits. Only the last of those comes after a search. That a well-formed line is never taken as malformed
+  is only tested.
 
-The proofs stop at these jobs, which are only tested:
+### Only tested
 
 - Reading the options and the two files, including the options' defaults, the check for UTF-8 and the
   byte-order mark.
 - Splitting the widths file into rows and columns, reading a character's name, and which files are refused.
-- Telling a heading or an indented line by its first character, reading the items in the brackets, and that
-  a well-formed line is never taken for a malformed one.
+  Given the rows, it's proved that each of their widths is kept and that none is made up.
+- Reading the ratios and the room in a speech's brackets, and telling a heading or an indented line by its first
+  character.
 - That a script's messages cover all its mistakes, in order, and list the right widths and sizes.
 - Reading a number, and writing a length's digits. It's proved which lengths are printed.
 - How many spaces center each line in the terminal.
@@ -202,9 +208,11 @@ one that ranks every layout that fits on 25 to 40. They also compare all that th
 model's output, on drawn speeches, widths files and options. What a drawn script prints is compared, byte for
 byte, with what its speeches print alone.
 
-That the other steps never panic isn't proved. Sums of widths are checked for overflow as the program
-runs, which would stop it at a speech of over nine billion characters. The word limit doesn't rule that
-out, since a word can be of any length.
+Apart from reading the marks and the search, it isn't proved that the program never crashes. Sums of widths
+are checked for overflow as it runs, which would stop it at a speech of over nine billion characters. The word
+limit doesn't rule that out, since a word can be of any length.
+
+## Speed
 
 Time grows much faster than the speech does. At 3:2, an ordinary speech of 500 words takes under a tenth of
 a second, and one that ends in a scream of 80 letters a fifth. At 1:3 they take up to 4 s, and at 1:20
