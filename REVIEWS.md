@@ -43,3 +43,44 @@ README.md or NOTES.md allows each of these, so none is counted as a bug, but eac
    and 77 s at 1:3, where 500 ordinary words take 0.03 s and 0.8 s. No real balloon is likely to hold that.
 7. **A step can put a balloon over the size limit,** which is the open question in NOTES.md. A word that's 699,999
    wide is refused as too large with `--step 600000`, and the message doesn't mention the step.
+
+## 2027-01-06, at d283543
+
+**No bug found.** This review looked where the one above didn't.
+
+### What I tried
+
+All of this ran on the built program.
+
+- 10,000 random scripts, nearly all with mistakes, agree with a separate reader on each message's kind, line
+  number and order, and on the list of missing widths.
+- 5,000 random widths files, with codes, non-ASCII characters, repeats, tabs, CRLF and odd numbers. A separate
+  reader differed on 28, each with a line of just U+00A0, U+200B or U+3000. The program skips that as blank,
+  which does no harm.
+- Odd file names, repeated options, widths from a pipe, closed input and output, a terminal, input that comes a
+  byte at a time, a script replaced during a run, and an interrupt while it reads or searches.
+- Speeches of 60 to 500 words that are all alike, alternate, shrink or have two screams, and extreme line heights
+  and paddings. The slowest took 8 s, for 500 words at a line height of 0.01.
+- 2 million words, a word of 20 million letters, 500,000 headings or indented lines, 20,000 ratios for one speech,
+  and 50,000 speeches that don't fit. Each took under 2 s.
+- The real distance from the corners to the outline, in 20 balloons. None is less than README.md says.
+
+### For the owner to decide
+
+README.md or NOTES.md allows each of these too. Each exits with 0 and gives no warning. The options are as above,
+and 8 to 10 use `--script`.
+
+8. **Commenting out a speech's first line gives the rest to the speaker above.**
+   `MARA: HI\n// JOE: I WILL\n  KILL YOU!\n` gives Mara the balloon `HI KILL / YOU!`. Should an indented line
+   get a warning if it follows a comment that looks like a speech?
+9. **Dialogue or a label that begins with `#` gets no balloon.** `MARA: WE ARE\n#1!\n#1 FAN: YES!\n` gives one
+   balloon, for `WE ARE`, and prints the other two lines as headings. Should a heading need a space after its `#`?
+10. **A time of day ends a label.** `CAPTION (10:30 PM): LATER` letters `30 PM): / LATER` under `CAPTION (10:`.
+    It also hides a forgotten indent: `MARA: MEET ME\nAT 10:30 SHARP!\n` gives a second balloon, `30 / SHARP!`,
+    under `AT 10:`. Should a label's colon be refused if it's between two digits?
+11. **A blank cell in a widths file with tabs shifts the columns,** and a spreadsheet could write one. `A\t\t6.7`
+    makes 6.7 the regular width. A row for a real space, ` \t3\t4`, gives the digit 3 a width, so `33` measures 8
+    where it would have been reported as missing. Should such rows be refused?
+12. **A widths file that's cut inside its last number is accepted.** With `-l 900 -p 400` and
+    `M 710 840\nO 590 7`, where the 7 was 700, `*MOO*` gets a balloon that's 2709.389 wide, and needs 3541.526.
+    The only sign is the missing line feed at the end. Should that get a warning?
