@@ -393,6 +393,37 @@ test "indented lines in a row with no speech above get one message, at the first
   })
 }
 
+// Runs a script with widths for / and # too, so that no missing width hides a misread line.
+fn run_script(text: Str) -> CommandResult {
+  write_file("hand", sample_widths + "/ 3 3.6\n# 5.5 6.6\n")
+  run_command("--script {usual}", input: text)
+}
+
+fn brief(label: Str, lines: Str, size: Str) -> Text {
+  "{label}:\n{lines}\n\nballoon: {size} (too brief to taper)\n"
+}
+
+const after_comment = "this line is indented, but the comment above it has a colon, so there's no"
+  + " speech for it to go on with"
+
+test "the rest of a speech that's commented out doesn't go to the speaker above" with scenarios {
+  with_tool(() => {
+    expect run_script("MARA: HI\n// JOE: I WILL\n  KILL YOU!\n")
+      == refusal(1, "line 3 of the script: {after_comment}")
+  })
+}
+
+test "a note may stand inside a speech, and a whole speech may be commented out" with scenarios {
+  text = "MARA: GET\n// louder\n  DOWN!\n// JOE: I WILL\n//   KILL YOU!\nJOE: NOT\n  NOW!\n"
+  blocks = [
+    brief("MARA", " GET\nDOWN!", "48.531 wide, 32.354 high"),
+    brief("JOE", "NOT\nNOW!", "45.284 wide, 30.189 high"),
+  ]
+  with_tool(() => {
+    expect run_script(text) == CommandResult { stdout: blocks.join("\n") }
+  })
+}
+
 test "a script has to be readable, be UTF-8 and have a speech" with scenarios {
   with_tool(() => {
     expect run_command("--script {usual} x")
