@@ -21,6 +21,7 @@ pub fn draw(edit rng: Rng, alone: fn(Str, Str) -> Text) -> Draft {
       draft.blocks.push("{heading}\n")
     }
 
+    if rng.below(4) == 0 { draft.add_cut_speech(edit rng) }
     draft.add_speech(edit rng, alone)
     if has_mistakes { draft.add_mistake(edit rng) }
   }
@@ -35,9 +36,13 @@ pub fn Draft.text(self, edit rng: Rng) -> Text {
 
 // Returns the line's number. Some lines that are skipped may come before it.
 fn Draft.add_line(edit self, line: Str, edit rng: Rng) -> Int {
-  while rng.below(4) == 0 { @lines.push(one_of(["", " \t", "//", "// A: *B"], edit rng)) }
+  while rng.below(4) == 0 { @lines.push(one_of(["", " \t", "//", "// A *B"], edit rng)) }
   @lines.push(line)
   @lines.size
+}
+
+fn Draft.add_cut_speech(edit self, edit rng: Rng) {
+  _ = @add_line(one_of(["// A: *B", "//:", "//A [2]:", "// AT 3:00"], edit rng), edit rng)
 }
 
 type Outcome { output: Text, width: Int, height: Int }
@@ -79,7 +84,7 @@ fn Draft.add_mistake(edit self, edit rng: Rng) {
     _ = @add_line("A: OH", edit rng)
     @mistakes.push(@add_line(one_of([" *NO", " **NO**", ` NO\`], edit rng), edit rng))
   } else if rng.below(3) == 0 {
-    _ = @add_line("# PAGE 2", edit rng)
+    if rng.below(2) == 0 { _ = @add_line("# PAGE 2", edit rng) } else { @add_cut_speech(edit rng) }
     @mistakes.push(@add_line(" A: OH", edit rng))
   } else {
     @mistakes.push(

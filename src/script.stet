@@ -34,9 +34,9 @@ data Line { number: Int, text: Str }
 // A line, and the indented lines that go on with it.
 data Passage { first: Line, rest: List<Line> }
 
-// Only spaces and tabs, or a comment.
+// All that a speech may go on past: only spaces and tabs, or a comment with no colon.
 spec fn is_skipped(line: [u8]) -> Bool {
-  (every byte in line { byte is ' ' | '\t' }) or line.starts_with("//")
+  (every byte in line { byte is ' ' | '\t' }) or (line.starts_with("//") and not line.has(':'))
 }
 
 // Every line is in one passage, in order. An indented line starts a passage only if there's none
