@@ -29,6 +29,7 @@
     search. Only if there are none does it report the speeches that no ratio fits, and then all of them.
 12. With a step, every balloon's width and height are whole numbers of steps, and each is less than one
     step above what its lines need at its ratio. At any one ratio, a step changes only the size.
+13. In a script, no speech goes on past a heading or a comment that has a colon.
 
 ## Other rules that a user would notice
 

@@ -104,10 +104,12 @@ With `--script`, the input is a script, and each balloon is fitted to its room:
 
 Lines end at LF or CRLF. Each is the first of these that it matches:
 
-- A line that has only spaces and tabs, or begins with `//`, is skipped.
+- A line that has only spaces and tabs is skipped.
+- One that begins with `//` is a comment, and isn't printed. If it has a colon anywhere, it ends the speech above,
+  since it may be a speech that you cut. One with no colon may stand inside a speech.
 - One that begins with `#` is a heading. It ends the speech above, and is printed as written.
 - One that begins with a space or a tab goes on with the speech above. It's a mistake if there's none
-  since the last heading or the start.
+  since the start, the last heading or the last comment with a colon.
 - Any other has to start a speech: a label, optional brackets, a colon and dialogue. The label is all
   before the first `[` or `:`, without trailing spaces and tabs. It can't be empty, and may repeat.
 

@@ -12,11 +12,18 @@ pub data Speech {
 
 pub type LineNumbers = List<Int> where it.size > 0
 
-pub type Mistake = stray_indent | no_label | no_colon | unclosed | in_brackets(brackets.Mistake)
+pub type Mistake =
+  | stray_indent
+  | after_comment
+  | no_label
+  | no_colon
+  | unclosed
+  | in_brackets(brackets.Mistake)
 
 pub fn Mistake.message(self) -> Str {
   match self {
     :stray_indent => "this line is indented, but there's no speech for it to go on with"
+    :after_comment => "this line is indented, but the comment above it has a colon, so there's no speech for it to go on with"
     :no_label => "a speech has to begin with a label, as in MARA: GET DOWN!"
     :no_colon => "expected a colon after the label and any brackets, as in MARA [3:2]: GET DOWN!"
     :unclosed => "these brackets are never closed"
@@ -72,13 +79,21 @@ spec fn is_entry(entry: Entry, passage: Passage) -> Bool {
     :heading(text) => first.is_heading() and text == first.text
     :malformed(_) => not first.is_heading()
     :speech(speech) => not first.is_heading() and not first.is_indented() and any opening: Opening {
-      is_opening(first.text, opening)
+      not first.text.starts_with("//")
+        and is_opening(first.text, opening)
         and speech.label == opening.label
         and are_listed(speech.brackets, opening.bracketed)
         and speech.dialogue
           == ([opening.dialogue.bytes] + passage.rest.map(line => line.text.bytes)).join("\n")
     }
   }
+}
+
+// Each passage has its entry, in order, unless it's just a comment.
+spec fn are_entries(entries: [Entry], passages: [Passage]) -> Bool {
+  kept =
+    passages.filter(passage => passage.rest.size > 0 or not passage.first.text.starts_with("//"))
+  entries.size == kept.size and every at, entry in entries { is_entry(entry, kept[at]) }
 }
 
 spec fn are_listed(listed: Brackets, bracketed: Str?) -> Bool {
@@ -88,12 +103,12 @@ spec fn are_listed(listed: Brackets, bracketed: Str?) -> Bool {
 
 pub fn parse(text: Str) -> List<Entry> {
   claim any passages: List<Passage> {
-    are_passages(passages, lines_of(text))
-      and result.size == passages.size
-      and every at, entry in result { is_entry(entry, passages[at]) }
+    are_passages(passages, lines_of(text)) and are_entries(result, passages)
   }
 
-  passages_of(lines_of(text)).map(passage => entry_of(passage))
+  var passages = passages_of(lines_of(text))
+  passages.retain(passage => passage.has_entry())
+  passages.map(passage => entry_of(passage))
 }
 
 // The lines that aren't skipped.
@@ -107,7 +122,10 @@ fn lines_of(text: Str) -> List<Line> {
   // mark.
   for index, bytes in text.bytes.lines() {
     line = bytes.utf8() else panic("a line break is never inside a character")
-    if line.trim_end_chars(blanks).is_empty() or line.starts_with("//") { continue }
+    if line.trim_end_chars(blanks).is_empty() { continue }
+
+    // A comment with a colon may be the first line of a speech that was cut.
+    if line.starts_with("//") and not line.has(':') { continue }
     lines.push(Line { number: index + 1, text: line })
   }
 
@@ -115,6 +133,8 @@ fn lines_of(text: Str) -> List<Line> {
 }
 
 fn Line.is_heading(self) -> Bool { @text.starts_with("#") }
+
+fn Line.is_comment(self) -> Bool { @text.starts_with("//") }
 
 fn Line.is_indented(self) -> Bool { @text.starts_with(" ") or @text.starts_with("\t") }
 
@@ -135,10 +155,17 @@ fn passages_of(lines: [Line]) -> List<Passage> {
   passages
 }
 
+// Once a comment has ended the speech above, it only matters if indented lines follow it.
+fn Passage.has_entry(self) -> Bool { @rest.size > 0 or not @first.is_comment() }
+
 fn entry_of(passage: Passage) -> Entry {
+  require passage.has_entry()
   claim is_entry(result, passage)
 
   if passage.first.is_heading() { return :heading(passage.first.text) }
+  if passage.first.is_comment() {
+    return :malformed(BadLine { line_number: passage.rest[0].number, mistake: :after_comment })
+  }
 
   speech = speech_of(passage) catch mistake {
     return :malformed(BadLine { line_number: passage.first.number, mistake })

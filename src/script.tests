@@ -62,6 +62,26 @@ test "an indented line is a mistake at the start or after a heading" {
   ]
 }
 
+test "a comment with a colon anywhere in it ends the speech above" {
+  comment = each("// B: Y", "//:", "// at 10:30", "// [3:2]")
+  expect parse("A:X\n{comment}\nC:Z\n{comment}") == [plain("A", "X", [1]), plain("C", "Z", [3])]
+  expect parse("A:X\n{comment}\n// a note\n\n Y\n\tY\nC:Z")
+    == [plain("A", "X", [1]), malformed(5, :after_comment), plain("C", "Z", [7])]
+}
+
+test "indented lines get a message for each heading or comment that cuts them off" {
+  expect parse(" X\n//:\n X\n//:\n#\n X\n#\n//:\n X\nOH\n//:\n X") == [
+    malformed(1, :stray_indent),
+    malformed(3, :after_comment),
+    :heading("#"),
+    malformed(6, :stray_indent),
+    :heading("#"),
+    malformed(9, :after_comment),
+    malformed(10, :no_colon),
+    malformed(12, :after_comment),
+  ]
+}
+
 test "a U+FEFF, or a carriage return with no line feed, stays in its line" {
   expect parse("\u{feff}A:X\rB:Y\r") == [plain("\u{feff}A", "X\rB:Y\r", [1])]
 }
