@@ -424,6 +424,28 @@ test "a note may stand inside a speech, and a whole speech may be commented out"
   })
 }
 
+test "a time of day doesn't cut a label short" with scenarios {
+  text = "CAPTION (10:30 PM): LATER\nCLOCK 1:02:03 [2:1]:5 TO GO!\nCAP 2: 10:30 PM\nCAP 3:LATER\n"
+    + "CAP:10:45\n"
+  blocks = [
+    brief("CAPTION (10:30 PM)", "LATER", "37.317 wide, 24.878 high"),
+    brief("CLOCK 1:02:03", "5 TO GO!", "49.5 wide, 24.75 high"),
+    brief("CAP 2", "10:30\n PM", "44.441 wide, 29.627 high"),
+    brief("CAP 3", "LATER", "37.317 wide, 24.878 high"),
+    brief("CAP", "10:45", "33.758 wide, 22.505 high"),
+  ]
+  with_tool(() => {
+    expect run_script(text) == CommandResult { stdout: blocks.join("\n") }
+  })
+}
+
+test "a time of day doesn't hide a forgotten indent" with scenarios {
+  with_tool(() => {
+    expect run_script("MARA: MEET ME\n{each("AT 10:30 SHARP!", "GUARD 2:10 MINUTES!")}\n")
+      == refusal(1, "line 2 of the script: {no_colon}")
+  })
+}
+
 test "a script has to be readable, be UTF-8 and have a speech" with scenarios {
   with_tool(() => {
     expect run_command("--script {usual} x")
