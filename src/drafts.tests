@@ -65,7 +65,7 @@ fn Draft.add_speech(edit self, edit rng: Rng, alone: fn(Str, Str) -> Text) {
     outcomes.retain(outcome => outcome.width <= width and outcome.height <= height)
   }
 
-  label = one_of(["MARA", "1. Zoë (off)", "/*]#"], edit rng)
+  label = one_of(["MARA", "1. Zoë (off)", "/*]#", "SIGN (10:30 PM)", "0:09:59"], edit rng)
   opening = label + one_of(["", " ", "\t "], edit rng) + bracketed(items, edit rng)
   start = @add_line("{opening}:{one_of(["", " "], edit rng)}{said[0]}", edit rng)
   for phrase in said[1..] {
@@ -88,7 +88,10 @@ fn Draft.add_mistake(edit self, edit rng: Rng) {
     @mistakes.push(@add_line(" A: OH", edit rng))
   } else {
     @mistakes.push(
-      @add_line(one_of(["OH", ": OH", "A [: OH", "A [0]: OH", "A:"], edit rng), edit rng)
+      @add_line(
+        one_of(["OH", "AT 9:00 OH", ": OH", "A [: OH", "A [0]: OH", "A:"], edit rng),
+        edit rng,
+      )
     )
   }
 }

@@ -56,9 +56,19 @@ spec fn are_passages(passages: [Passage], lines: [Line]) -> Bool {
     }
 }
 
-// The line is just a label, any brackets, a colon and the dialogue.
+// A label may hold anything but a `[`, though a colon only with a digit directly on both sides.
+spec fn may_be_in_label(line: [u8], at: Int) -> Bool {
+  match line.get(at) {
+    some(':') => line.get(at - 1) is some('0'..='9') and line.get(at + 1) is some('0'..='9')
+    some('[') | none => false
+    else => true
+  }
+}
+
+// The line is just a whole label, any brackets, a colon and the dialogue.
 spec fn is_opening(line: [u8], opening: Opening) -> Bool {
-  label_end = line.find_where(byte => byte is '[' | ':') else return false
+  label_end =
+    range_list(0, line.size).find_where(at => not may_be_in_label(line, at)) else return false
   rest = line[label_end..]
   opening.label.size > 0
     and opening.label == line[..label_end].trim_end_chars(ascii_set(" \t"))
