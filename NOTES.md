@@ -21,8 +21,8 @@
    and the bottom line.
 8. A speech of more than 500 words is refused before any search, with its count and the limit. A mistake
    in the marks is reported ahead of that, and that ahead of the missing widths of rule 6.
-9. Every speech of a script comes out once, in order, under its own label, exactly as it would alone at
-   its winning ratio, or else nothing is printed.
+9. Every speech of a script comes out once, in order, under its own whole label, exactly as it would
+   alone at its winning ratio, or else nothing is printed.
 10. No balloon of a script exceeds its room, and none of its ratios that fits has less area. Both go by
     the size that's printed, which is the rounded one if there's a step.
 11. One run reports all of a script's malformed lines, refused speeches and missing widths, before any

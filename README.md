@@ -111,7 +111,9 @@ Lines end at LF or CRLF. Each is the first of these that it matches:
 - One that begins with a space or a tab goes on with the speech above. It's a mistake if there's none
   since the start, the last heading or the last comment with a colon.
 - Any other has to start a speech: a label, optional brackets, a colon and dialogue. The label is all
-  before the first `[` or `:`, without trailing spaces and tabs. It can't be empty, and may repeat.
+  before the first `[` or `:`, without trailing spaces and tabs. It can't be empty, and may repeat. A colon
+  with a digit (0 to 9) directly on both sides doesn't end it, so `CAPTION (10:30 PM): LATER` letters `LATER`,
+  and `GUARD 2:10 MINUTES!` needs a space after its colon.
 
 Labels and headings have no marks and need no widths. Each speech's dialogue is read by itself, by the
 rules above. A script may have any number of speeches, but needs one.

@@ -208,7 +208,7 @@ data Opening { label: Str, bracketed: Str?, dialogue: Str }
 fn opening_of(line: Str) -> Opening {
   claim if succeeds { is_opening(line, result) }
 
-  label_end = line.bytes.find_in(ascii_set("[:")) else fail Mistake.no_colon
+  label_end = label_end_in(line) else fail Mistake.no_colon
   label = line[..label_end].trim_end_chars(blanks)
   if label.is_empty() { fail Mistake.no_label }
 
@@ -218,4 +218,19 @@ fn opening_of(line: Str) -> Opening {
   (bracketed, some(after)) = rest.cut(']') else fail Mistake.unclosed
   dialogue = after.trim_start_chars(" ").strip_prefix(":") else fail Mistake.no_colon
   Opening { label, bracketed, dialogue }
+}
+
+// The first `[`, or colon that isn't between two digits as in 10:30.
+fn label_end_in(line: [u8]) -> Int? {
+  claim result == range_list(0, line.size).find_where(at => not may_be_in_label(line, at))
+
+  for at, byte in line {
+    if byte == '[' or (byte == ':' and not is_between_digits(line, at)) { return at }
+  }
+
+  none
+}
+
+fn is_between_digits(line: [u8], at: Int) -> Bool {
+  0 < at < line.size - 1 and line[at - 1].is_digit() and line[at + 1].is_digit()
 }

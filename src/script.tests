@@ -27,6 +27,19 @@ test "a label ends at the first bracket or colon, and has no marks" {
   expect parse("/\u{a0}:") == [plain("/\u{a0}", "", [1])]
 }
 
+test "a colon stays in a label if it has one of 0 to 9 directly on both sides" {
+  label = "{each(0..10)}:{each(0..10)}"
+  expect parse("{label}:X") == [plain(label, "X", [1])]
+  expect parse(label) == [malformed(1, :no_colon)]
+}
+
+test "any other colon ends the label" {
+  (label, said) = each(("1", ""), ("1", " 2"), ("1", ":2"), ("/", "2"), ("1", "٢"), ("１", "2"))
+  expect parse("{label}:{said}") == [plain(label, said, [1])]
+  expect parse("1 :2") == [plain("1", "2", [1])]
+  expect parse(":2") == [malformed(1, :no_label)]
+}
+
 test "brackets apply to their own speech alone" {
   listed = Brackets { ratios: [Ratio { across: 3000, down: 1000 }] }
   expect parse(each("A[3:1]:[X]:", "A \t[ 3:1 ]  :[X]:") + "\nA:Y") == [
