@@ -446,6 +446,34 @@ test "a time of day doesn't hide a forgotten indent" with scenarios {
   })
 }
 
+test "a script's line may end in a carriage return alone" with scenarios {
+  page = "# PAGE 1\rMARA: GET\r  DOWN!\n// NOTE\rJOE: NO!\r\nMARA: NOW!\r"
+  no = brief("JOE", "NO!", "29.796 wide, 19.864 high")
+  blocks = [
+    "# PAGE 1\n",
+    brief("MARA", " GET\nDOWN!", "48.531 wide, 32.354 high"),
+    no,
+    brief("MARA", "NOW!", "34.955 wide, 23.303 high"),
+  ]
+  with_tool(() => {
+    expect run_script(each("MARA: HI\rJOE: NO!\r", "MARA: HI\n// NOTE\rJOE: NO!\n"))
+      == CommandResult { stdout: brief("MARA", "HI", "26.799 wide, 17.866 high") + "\n{no}" }
+    expect run_script(page) == CommandResult { stdout: blocks.join("\n") }
+  })
+}
+
+test "messages count LF, CRLF and a CR alone as one line each, in every input" with scenarios {
+  ends = "\r\r\n\n\r"
+  with_tool(() => {
+    expect run_script("A: OH{ends} *NO") == refusal(1, "line 5 of the script: {unclosed}")
+    expect run_command(usual, input: "OH{ends}*NO")
+      == refusal(1, "line 5 of the speech: {unclosed}")
+    write_file("hand", "A 1 2{ends}A 1 2")
+    expect run_command(usual, input: "A")
+      == refusal(1, "line 5 of the widths: this character is already listed")
+  })
+}
+
 test "a script has to be readable, be UTF-8 and have a speech" with scenarios {
   with_tool(() => {
     expect run_command("--script {usual} x")
