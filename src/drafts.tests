@@ -1,6 +1,7 @@
 // Draws whole scripts, and works out from README.md what should be printed for them, given what
 // each dialogue prints alone. This calls none of the program's functions.
 import random { Rng }
+import ./helpers { with_mixed_endings }
 import ./jobs { decimal }
 
 pub type Draft {
@@ -30,7 +31,7 @@ pub fn draw(edit rng: Rng, alone: fn(Str, Str) -> Text) -> Draft {
 }
 
 pub fn Draft.text(self, edit rng: Rng) -> Text {
-  ended = @lines.map(line => line + one_of(["\n", "\r\n"], edit rng)).join("")
+  ended = with_mixed_endings(@lines, edit rng)
   if rng.below(2) == 0 { ended } else { ended.trim_suffix("\n").trim_suffix("\r") }
 }
 

@@ -98,13 +98,13 @@ pub fn Job.widths_file(self, edit rng: Rng) -> Text {
   }
 
   rng.shuffle(edit rows)
-  rows.join(["\n", "\r\n"][rng.below(2)])
+  rows.join(["\n", "\r\n", "\r"][rng.below(3)])
 }
 
 // Types the speech in one of the many ways that mean the same. A mark may come on either side of a
 // gap or stand alone in it, and an emphasis may run on over a line break or close and open again.
 pub fn Job.speech_file(self, edit rng: Rng) -> Text {
-  gaps = [" ", " ", " ", "  ", "\t", "\n", "\r\n", " \n\n"]
+  gaps = [" ", " ", " ", "  ", "\t", "\n", "\r\n", "\r", " \n\n"]
   var speech: Text = ["", "\u{feff}", "\n "][rng.below(3)], is_open = false
   for word in @words {
     for letter in word {

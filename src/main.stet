@@ -166,6 +166,9 @@ fn read_script(path: Path?) -> Text { read_text(path, "the script") }
 // Reads a file, or standard input if there's none, without the byte-order mark that some editors
 // add.
 fn read_text(path: Path?, what: Str) -> Text {
+  // So whatever reads the text has only line feeds to split at and to count.
+  claim if succeeds { not result.has('\r') }
+
   bytes = io.reader_or_stdin(path).read_all() catch e {
     fail Failure.unreadable("can't read {what}: {e}")
   }

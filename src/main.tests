@@ -2,6 +2,7 @@
 import random
 import server/scenarios { CommandResult, run_command, write_file }
 import ./drafts
+import ./helpers { with_mixed_endings }
 import ./jobs { Job }
 
 const sample_widths: Str = embed "../examples/widths.txt"
@@ -767,6 +768,26 @@ test "any jumble of a script's signs is either lettered or refused" (seed: u64) 
         expect result.stdout.starts_with("A:\n") and result.stderr == ""
       } else {
         expect result.exit_code == 1 and result.stdout == "" and result.stderr != ""
+      }
+    }
+  )
+}
+
+test "how the lines end changes no answer and no message" (seed: u64) with scenarios {
+  var rng = random.new(seed)
+  inputs: List<(Text, List<Text>)> = [
+    ("--script {usual} drawn", ["A: OH", "B [2]:NO", " OH", " *NO", "# 1", "//", "//:", "OH", ""]),
+    ("{usual} drawn", ["OH", "OH NO ", "*NO", "NO*", `NO\`, "é", ""]),
+    ("-w drawn -l 9 -p 4", ["A 1", "A 1 2", "B 3 4 ", "C", "5 6", " // A", ""]),
+  ]
+  with_tool(
+    () => for (options, choices) in inputs {
+      lines = List.filled_by(rng.below(6), _ => choices[rng.below(choices.size)])
+      write_file("drawn", lines.join("\n"))
+      expected = run_command(options, input: "A")
+      for text in [lines.join("\r\n"), lines.join("\r"), with_mixed_endings(lines, edit rng)] {
+        write_file("drawn", text)
+        expect run_command(options, input: "A") == expected
       }
     }
   )
