@@ -30,6 +30,7 @@
 12. With a step, every balloon's width and height are whole numbers of steps, and each is less than one
     step above what its lines need at its ratio. At any one ratio, a step changes only the size.
 13. In a script, no speech goes on past a heading or a comment that has a colon.
+14. Whether lines end in LF, CRLF or CR changes no answer and no message.
 
 ## Other rules that a user would notice
 
@@ -46,14 +47,12 @@
   decimal place, which is never rounded.
 - A row of the widths may be indented, so a space has to be listed as `space` or `U+0020`. A row that
   begins with a real space, as in `  3 4`, gives the digit 3 a width.
-- In a speech, a carriage return or a form feed ends a word too, but only a line feed counts toward the
-  line number in a message. Other spaces and breaks, such as U+000B, U+2028 and U+3000, don't end a
-  word, and need a width.
+- In a speech, a form feed ends a word too, but doesn't count toward the line number in a message. Other
+  spaces and breaks, such as U+000B, U+2028 and U+3000, don't end a word, and need a width.
 - An asterisk is a mark even with spaces on both sides, so `2 * 3 * 4` emphasizes the 3.
 - Both inputs have to be UTF-8. A byte-order mark at the start is ignored. Anywhere else, U+FEFF is
   a character like any other.
 - In a script, `//` and `#` count only at the very start of a line. After an indent they're dialogue.
-- A carriage return ends a script's line only if a line feed follows it.
 - Brackets end at the first `]`. A tab in or after them is a mistake, and so is any spelling of the room
   but `max`, one space and `WxH`, such as `max 80 x 40` or `MAX 80X40`. A ratio may be listed twice.
 - Several indented lines in a row with no speech above them get one message, at the first.

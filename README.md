@@ -20,6 +20,9 @@ The speech comes from standard input, or from a file that you name. `--ratio` is
 to its height, as in `3:2` (the default) or `1.5`. A terminal can't show your widths, so
 `--show-widths` prints each line's beside it.
 
+In a speech, a script and the widths alike, a line ends at LF, CRLF or a CR alone, and messages count lines
+that way.
+
 `--padding` is taken off the balloon's top, bottom, left and right, which leaves the padded oval that
 holds the lines. Unless the balloon is a circle, the gap between the two is less than the padding on the
 diagonals: by about 2% at 3:2, and by about 25 to 30% at 5:1. So with a padding of 4, a corner can come
@@ -102,7 +105,7 @@ With `--script`, the input is a script, and each balloon is fitted to its room:
 
     balloon: 77.583 wide, 25.861 high (too brief to taper)
 
-Lines end at LF or CRLF. Each is the first of these that it matches:
+Each line is the first of these that it matches:
 
 - A line that has only spaces and tabs is skipped.
 - One that begins with `//` is a comment, and isn't printed. If it has a colon anywhere, it ends the speech above,

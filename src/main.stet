@@ -5,6 +5,7 @@ import system
 import ./choosing { Attempt }
 import ./comic { is_comic }
 import ./dialogue
+import ./endings
 import ./font { Font }
 import ./lengths { Units }
 import ./lettering { is_lettering }
@@ -164,7 +165,7 @@ fn read_speech(path: Path?) -> Text { read_text(path, "the speech") }
 fn read_script(path: Path?) -> Text { read_text(path, "the script") }
 
 // Reads a file, or standard input if there's none, without the byte-order mark that some editors
-// add.
+// add, and with a line feed for each line ending.
 fn read_text(path: Path?, what: Str) -> Text {
   // So whatever reads the text has only line feeds to split at and to count.
   claim if succeeds { not result.has('\r') }
@@ -174,7 +175,7 @@ fn read_text(path: Path?, what: Str) -> Text {
   }
 
   text = bytes.utf8() else fail Failure.bad_input("{what} must be UTF-8 text")
-  text.trim_prefix("\u{feff}")
+  endings.to_line_feeds(text.trim_prefix("\u{feff}"))
 }
 
 fn too_many_words(count: Int) -> Text {

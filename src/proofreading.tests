@@ -21,7 +21,7 @@ test "a mistake in the marks is on its own line, whatever was skipped above it" 
     (` \A`, dialogue.Mistake.bad_escape),
     (` A\`, dialogue.Mistake.bad_escape),
   )
-  lines: List<Text> = ["#", "X: A", "// *", " A\rA", "", line]
+  lines: List<Text> = ["#", "X: A", "// *", " A\u{c}A", "", line]
   expect mistakes_in(lines) == only(6, :bad_markup(mistake))
   expect mistakes_in(lines + ["", " A"]) == only(6, :bad_markup(mistake))
 }

@@ -95,6 +95,6 @@ test "indented lines get a message for each heading or comment that cuts them of
   ]
 }
 
-test "a U+FEFF, or a carriage return with no line feed, stays in its line" {
-  expect parse("\u{feff}A:X\rB:Y\r") == [plain("\u{feff}A", "X\rB:Y\r", [1])]
+test "a U+FEFF stays in its line" {
+  expect parse("\u{feff}A:X") == [plain("\u{feff}A", "X", [1])]
 }
