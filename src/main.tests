@@ -475,6 +475,31 @@ test "messages count LF, CRLF and a CR alone as one line each, in every input" w
   })
 }
 
+const hash_digit =
+  "a line can't begin with # and then a digit (write a heading as # 1, or a label" + " as FAN #1)"
+
+test "a speaker called #1 FAN isn't printed as a heading" with scenarios {
+  with_tool(() => {
+    expect run_script("MARA: HI\n#1 FAN: YES!\n")
+      == refusal(1, "line 2 of the script: {hash_digit}")
+    expect run_script("MARA: HI\r\r\n#1 FAN: YES!\n")
+      == refusal(1, "line 3 of the script: {hash_digit}")
+  })
+}
+
+test "elsewhere, # and // keep their meaning in headings, labels and dialogue" with scenarios {
+  text = "#PAGE 1\n# 2: ROOF\nFAN #1: WE ARE\n  #1!\nROBOT: // ALL\n  CLEAR //\n"
+  blocks = [
+    "#PAGE 1\n",
+    "# 2: ROOF\n",
+    brief("FAN #1", "  WE\nARE #1!", "49.832 wide, 33.221 high"),
+    "ROBOT:\n   //\nALL CLEAR\n   //\n\nballoon: 52.868 wide, 35.245 high\n",
+  ]
+  with_tool(() => {
+    expect run_script(text) == CommandResult { stdout: blocks.join("\n") }
+  })
+}
+
 test "a script has to be readable, be UTF-8 and have a speech" with scenarios {
   with_tool(() => {
     expect run_command("--script {usual} x")
