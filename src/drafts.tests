@@ -90,7 +90,10 @@ fn Draft.add_mistake(edit self, edit rng: Rng) {
   } else {
     @mistakes.push(
       @add_line(
-        one_of(["OH", "AT 9:00 OH", ": OH", "A [: OH", "A [0]: OH", "A:"], edit rng),
+        one_of(
+          ["OH", "AT 9:00 OH", "#1 A: OH", "#2", ": OH", "A [: OH", "A [0]: OH", "A:"],
+          edit rng,
+        ),
         edit rng,
       )
     )

@@ -95,6 +95,28 @@ test "indented lines get a message for each heading or comment that cuts them of
   ]
 }
 
+test "however a label begins, it gets its speech or a message, unless README.md says otherwise" {
+  chars = List
+      .filled_by(128, code => "{Char(u8(code))}")
+      .filter(char => not "\r\n[:".contains(char))
+    + ["é", "²", "٢", "１", "＃", "\u{a0}"]
+  for first in chars.filter(char => char != " " and char != "\t") {
+    for second in chars {
+      label = "{first}{second} FAN"
+      entries = parse("A:X\n{label}:Y")
+      if first == "#" and "0123456789".contains(second) {
+        expect entries[1..] is [:malformed(BadLine { line_number: 2, .. })]
+      } else if first == "#" {
+        expect entries[1..] == [:heading("{label}:Y")]
+      } else if first == "/" and second == "/" {
+        expect entries[1..].is_empty()
+      } else {
+        expect entries[1..] == [plain(label, "Y", [2])]
+      }
+    }
+  }
+}
+
 test "a U+FEFF stays in its line" {
   expect parse("\u{feff}A:X") == [plain("\u{feff}A", "X", [1])]
 }
