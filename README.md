@@ -110,12 +110,15 @@ Each line is the first of these that it matches:
 - A line that has only spaces and tabs is skipped.
 - One that begins with `//` is a comment, and isn't printed. If it has a colon anywhere, it ends the speech above,
   since it may be a speech that you cut. One with no colon may stand inside a speech.
-- One that begins with `#` is a heading. It ends the speech above, and is printed as written.
+- One that begins with `#` and then directly a digit (0 to 9) is malformed. Write a heading as `# 1`, or a label
+  as `FAN #1`.
+- Any other that begins with `#` is a heading. It ends the speech above, and is printed as written. So an
+  unindented `#BLESSED` is a heading, even if you meant it as dialogue.
 - One that begins with a space or a tab goes on with the speech above. It's a mistake if there's none
   since the start, the last heading or the last comment with a colon.
 - Any other has to start a speech: a label, optional brackets, a colon and dialogue. The label is all
   before the first `[` or `:`, without trailing spaces and tabs. It can't be empty, and may repeat. A colon
-  with a digit (0 to 9) directly on both sides doesn't end it, so `CAPTION (10:30 PM): LATER` letters `LATER`,
+  with a digit directly on both sides doesn't end it, so `CAPTION (10:30 PM): LATER` letters `LATER`,
   and `GUARD 2:10 MINUTES!` needs a space after its colon.
 
 Labels and headings have no marks and need no widths. Each speech's dialogue is read by itself, by the

@@ -11,7 +11,7 @@ const wide = "O\n\nballoon: 20 wide, 15 high (too brief to taper)\n"
 const tall = "O\n\nballoon: 15 wide, 20 high (too brief to taper)\n"
 
 test "headings and speeches come out in order, with a blank line between each two" {
-  expect lettered("#1\n#2 \nA: O\n\n\nA:O\n#3") == "#1\n\n#2 \n\nA:\n{wide}\nA:\n{wide}\n#3\n"
+  expect lettered("# 1\n#B \nA: O\n\n\nA:O\n# 3") == "# 1\n\n#B \n\nA:\n{wide}\nA:\n{wide}\n# 3\n"
 }
 
 test "the style's ratio applies only where none is listed" {

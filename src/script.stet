@@ -15,6 +15,7 @@ pub type LineNumbers = List<Int> where it.size > 0
 pub type Mistake =
   | stray_indent
   | after_comment
+  | hash_digit
   | no_label
   | no_colon
   | unclosed
@@ -24,6 +25,8 @@ pub fn Mistake.message(self) -> Str {
   match self {
     :stray_indent => "this line is indented, but there's no speech for it to go on with"
     :after_comment => "this line is indented, but the comment above it has a colon, so there's no speech for it to go on with"
+    :hash_digit =>
+      "a line can't begin with # and then a digit (write a heading as # 1, or a label as FAN #1)"
     :no_label => "a speech has to begin with a label, as in MARA: GET DOWN!"
     :no_colon => "expected a colon after the label and any brackets, as in MARA [3:2]: GET DOWN!"
     :unclosed => "these brackets are never closed"
@@ -142,7 +145,10 @@ fn lines_of(text: Str) -> List<Line> {
   lines
 }
 
-fn Line.is_heading(self) -> Bool { @text.starts_with("#") }
+fn Line.is_heading(self) -> Bool { @text.starts_with("#") and not @starts_with_hash_digit() }
+
+// A line that begins with #1 could be meant as a heading or as a speech.
+fn Line.starts_with_hash_digit(self) -> Bool { @text.bytes is ['#', '0'..='9', ..] }
 
 fn Line.is_comment(self) -> Bool { @text.starts_with("//") }
 
@@ -186,6 +192,7 @@ fn entry_of(passage: Passage) -> Entry {
 
 fn speech_of(passage: Passage) -> Speech fails Mistake {
   if passage.first.is_indented() { fail Mistake.stray_indent }
+  if passage.first.starts_with_hash_digit() { fail Mistake.hash_digit }
 
   opening = opening_of(passage.first.text)
   listed = if opening.bracketed is some(text) {

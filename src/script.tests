@@ -57,6 +57,8 @@ test "a line of any other form is a mistake, and takes its indented lines with i
     ("A [3:2]\t: C", Mistake.no_colon),
     ("\u{a0}", Mistake.no_colon),
     ("\u{c}", Mistake.no_colon),
+    ("#1 FAN: YES!", Mistake.hash_digit),
+    ("#0", Mistake.hash_digit),
     (": B", Mistake.no_label),
     ("[3:2]: B", Mistake.no_label),
     ("A [3:2: B", Mistake.unclosed),
