@@ -500,6 +500,20 @@ test "elsewhere, # and // keep their meaning in headings, labels and dialogue" w
   })
 }
 
+const indented_comment = "an indented // could be a comment or dialogue (remove the indent, or join"
+  + " the line to the one above)"
+
+test "an indented comment is refused in a script, but not in the widths" with scenarios {
+  with_tool(() => {
+    expect run_script("MARA: HI\n  // CUT THIS\n")
+      == refusal(1, "line 2 of the script: {indented_comment}")
+
+    write_file("square", "  // My hand\nO 12\n\t// O: 6\n")
+    expect run_command("--script -w square -l 12 -p 0 -r 4:3", input: "A: O")
+      == CommandResult { stdout: brief("A", "O", "20 wide, 15 high") }
+  })
+}
+
 test "a script has to be readable, be UTF-8 and have a speech" with scenarios {
   with_tool(() => {
     expect run_command("--script {usual} x")
