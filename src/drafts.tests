@@ -91,7 +91,10 @@ fn Draft.add_mistake(edit self, edit rng: Rng) {
     @mistakes.push(
       @add_line(
         one_of(
-          ["OH", "AT 9:00 OH", "#1 A: OH", "#2", ": OH", "A [: OH", "A [0]: OH", "A:"],
+          [
+            "OH", "AT 9:00 OH", "#1 A: OH", "#2", " // OH", "\t //:", ": OH", "A [: OH",
+            "A [0]: OH", "A:",
+          ],
           edit rng,
         ),
         edit rng,

@@ -49,13 +49,23 @@ spec fn is_skipped(line: [u8]) -> Bool {
   (every byte in line { byte is ' ' | '\t' }) or (line.starts_with("//") and not line.has(':'))
 }
 
-// Every line is in one passage, in order. An indented line starts a passage only if there's none
-// above it since the last heading.
+// The line begins with `//`, indented or not.
+spec fn looks_like_comment(line: [u8]) -> Bool {
+  line.trim_start_chars(ascii_set(" \t")).starts_with("//")
+}
+
+// Every line is in one passage, in order. One that looks like a comment always starts a passage.
+// Any other indented line does only if there's none above it since the last heading.
 spec fn are_passages(passages: [Passage], lines: [Line]) -> Bool {
   passages.flat_map(passage => [passage.first] + passage.rest) == lines
     and every at, passage in passages {
-      (every line in passage.rest { line.is_indented() and not passage.first.is_heading() })
-        and (at == 0 or passages[at - 1].first.is_heading() or not passage.first.is_indented())
+      (every line in passage.rest {
+        line.is_indented() and not looks_like_comment(line.text) and not passage.first.is_heading()
+      })
+        and (at == 0
+          or passages[at - 1].first.is_heading()
+          or not passage.first.is_indented()
+          or looks_like_comment(passage.first.text))
     }
 }
 
@@ -85,14 +95,14 @@ spec fn is_opening(line: [u8], opening: Opening) -> Bool {
 }
 
 // A heading is kept as it's written. A speech has its own label and brackets, and all the rest of
-// its passage for dialogue.
+// its passage for dialogue. It never starts with a comment.
 spec fn is_entry(entry: Entry, passage: Passage) -> Bool {
   first = passage.first
   match entry {
     :heading(text) => first.is_heading() and text == first.text
     :malformed(_) => not first.is_heading()
     :speech(speech) => not first.is_heading() and not first.is_indented() and any opening: Opening {
-      not first.text.starts_with("//")
+      not looks_like_comment(first.text)
         and is_opening(first.text, opening)
         and speech.label == opening.label
         and are_listed(speech.brackets, opening.bracketed)
