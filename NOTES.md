@@ -29,7 +29,8 @@
     search. Only if there are none does it report the speeches that no ratio fits, and then all of them.
 12. With a step, every balloon's width and height are whole numbers of steps, and each is less than one
     step above what its lines need at its ratio. At any one ratio, a step changes only the size.
-13. In a script, no speech goes on past a heading or a comment that has a colon.
+13. In a script, no speech goes on past a heading or a comment that has a colon, and no line that begins
+    with `//`, indented or not, is ever lettered.
 14. Whether lines end in LF, CRLF or CR changes no answer and no message.
 
 ## Other rules that a user would notice
@@ -52,10 +53,11 @@
 - An asterisk is a mark even with spaces on both sides, so `2 * 3 * 4` emphasizes the 3.
 - Both inputs have to be UTF-8. A byte-order mark at the start is ignored. Anywhere else, U+FEFF is
   a character like any other.
-- In a script, `//` and `#` count only at the very start of a line. After an indent they're dialogue.
 - Brackets end at the first `]`. A tab in or after them is a mistake, and so is any spelling of the room
   but `max`, one space and `WxH`, such as `max 80 x 40` or `MAX 80X40`. A ratio may be listed twice.
-- Several indented lines in a row with no speech above them get one message, at the first.
+- Several indented lines in a row with no speech above them get one message, at the first. It mentions
+  the comment if one with a colon cut them off. But an indented `//` always gets its own message, even
+  among them or below a malformed line.
 - The dialogue of a malformed line isn't read, so its marks and widths are checked once the line is mended.
 - A script with no speech is refused with no line number, and only if it has no malformed line, which
   may have been meant as one.

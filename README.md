@@ -56,6 +56,7 @@ of 1,000,000 applies to the rounded size.
 
 Each line has a character, its regular width and its emphasized width, as in
 [examples/widths.txt](examples/widths.txt). You can leave out an emphasized width that you don't have.
+Here a comment may be indented.
 
     // A comment
     A       5.6  6.7
@@ -114,8 +115,11 @@ Each line is the first of these that it matches:
   as `FAN #1`.
 - Any other that begins with `#` is a heading. It ends the speech above, and is printed as written. So an
   unindented `#BLESSED` is a heading, even if you meant it as dialogue.
-- One that begins with a space or a tab goes on with the speech above. It's a mistake if there's none
-  since the start, the last heading or the last comment with a colon.
+- One that has `//` straight after an indent of spaces or tabs is malformed, since it could be a comment or
+  dialogue. Remove the indent, or join it to the line above. Elsewhere in dialogue, `//` is lettered.
+- Any other that begins with a space or a tab goes on with the speech above. It's a mistake if there's none
+  since the start, the last heading or the last comment with a colon. An indented `#1` is dialogue, and so is
+  an indented `JOE: NO!`, even if you meant it as a speech.
 - Any other has to start a speech: a label, optional brackets, a colon and dialogue. The label is all
   before the first `[` or `:`, without trailing spaces and tabs. It can't be empty, and may repeat. A colon
   with a digit directly on both sides doesn't end it, so `CAPTION (10:30 PM): LATER` letters `LATER`,

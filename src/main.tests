@@ -514,6 +514,22 @@ test "an indented comment is refused in a script, but not in the widths" with sc
   })
 }
 
+test "each malformed line ends a speech, hides its own dialogue and is reported in order"
+    with scenarios {
+  text = "A: *OH\n //\n NO* é\nB:\n#1\n **\nC: OH\n// D:\n **\n é\nAT 1:00\n **\nE: z"
+  with_tool(() => {
+    expect run_script(text) == refusals([
+      "line 1 of the script: {unclosed}",
+      "line 2 of the script: {indented_comment}",
+      "line 4 of the script: the speech has no words",
+      "line 5 of the script: {hash_digit}",
+      "line 9 of the script: {after_comment}",
+      "line 11 of the script: {no_colon}",
+      "no width was given for z (regular)",
+    ])
+  })
+}
+
 test "a script has to be readable, be UTF-8 and have a speech" with scenarios {
   with_tool(() => {
     expect run_command("--script {usual} x")

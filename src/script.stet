@@ -15,6 +15,7 @@ pub type LineNumbers = List<Int> where it.size > 0
 pub type Mistake =
   | stray_indent
   | after_comment
+  | indented_comment
   | hash_digit
   | no_label
   | no_colon
@@ -25,6 +26,7 @@ pub fn Mistake.message(self) -> Str {
   match self {
     :stray_indent => "this line is indented, but there's no speech for it to go on with"
     :after_comment => "this line is indented, but the comment above it has a colon, so there's no speech for it to go on with"
+    :indented_comment => "an indented // could be a comment or dialogue (remove the indent, or join the line to the one above)"
     :hash_digit =>
       "a line can't begin with # and then a digit (write a heading as # 1, or a label as FAN #1)"
     :no_label => "a speech has to begin with a label, as in MARA: GET DOWN!"
@@ -164,6 +166,10 @@ fn Line.is_comment(self) -> Bool { @text.starts_with("//") }
 
 fn Line.is_indented(self) -> Bool { @text.starts_with(" ") or @text.starts_with("\t") }
 
+fn Line.is_indented_comment(self) -> Bool {
+  @is_indented() and @text.trim_start_chars(blanks).starts_with("//")
+}
+
 fn passages_of(lines: [Line]) -> List<Passage> {
   claim are_passages(result, lines)
 
@@ -171,7 +177,9 @@ fn passages_of(lines: [Line]) -> List<Passage> {
   for at, line in lines {
     invariant are_passages(passages, lines[..at])
 
-    if line.is_indented() and edit passages.last() is some(above) and not above.first.is_heading() {
+    goes_on = line.is_indented() and not line.is_indented_comment()
+    prove goes_on == (line.is_indented() and not looks_like_comment(line.text))
+    if goes_on and edit passages.last() is some(above) and not above.first.is_heading() {
       above.rest.push(line)
     } else {
       passages.push(Passage { first: line, rest: [] })
@@ -201,6 +209,7 @@ fn entry_of(passage: Passage) -> Entry {
 }
 
 fn speech_of(passage: Passage) -> Speech fails Mistake {
+  if passage.first.is_indented_comment() { fail Mistake.indented_comment }
   if passage.first.is_indented() { fail Mistake.stray_indent }
   if passage.first.starts_with_hash_digit() { fail Mistake.hash_digit }
 

@@ -17,8 +17,15 @@ test "a speech goes on over indented lines, past the lines that are skipped" {
   ]
 }
 
-test "after an indent, what looks like a comment, a heading or a label is dialogue" {
-  expect parse("A:\n // B\n # C\n D: E") == [plain("A", "\n // B\n # C\n D: E", [1, 2, 3, 4])]
+test "after an indent, what looks like a heading or a label is dialogue, and so is a later //" {
+  said = "//\n / / B //\n # C\n #1\n D: E"
+  expect parse("A:{said}") == [plain("A", said, [1, 2, 3, 4, 5])]
+}
+
+test "each indented comment gets its own message, whatever is above it" {
+  above = each("", "A:X", "#", "//", "//:", " X", "OH", "#1")
+  expect parse("{above}\n //\n Y\n\t// Z\n //")
+    == parse(above) + [2, 4, 5].map(line_number => malformed(line_number, :indented_comment))
 }
 
 test "a label ends at the first bracket or colon, and has no marks" {
@@ -57,6 +64,8 @@ test "a line of any other form is a mistake, and takes its indented lines with i
     ("A [3:2]\t: C", Mistake.no_colon),
     ("\u{a0}", Mistake.no_colon),
     ("\u{c}", Mistake.no_colon),
+    (" // B", Mistake.indented_comment),
+    ("\t //B: C", Mistake.indented_comment),
     ("#1 FAN: YES!", Mistake.hash_digit),
     ("#0", Mistake.hash_digit),
     (": B", Mistake.no_label),
