@@ -47,3 +47,12 @@ cut -d ' ' -f 3 err | diff expected -
 # One speech may go on for any number of lines.
 { echo 'A:'; sed 's/.*/ A/' expected; } | refuse
 grep -qF 'line 1 of the script: the speech has 100000 words, and the limit is 500' err
+
+# Lines that end in a carriage return alone are counted too, and each doubtful one is reported.
+awk 'BEGIN { for (count = 0; count < 25000; count++) printf "#1 A: A\r //\rAT 1:00\r\t//\r" }' | refuse
+cut -d ' ' -f 3 err | diff expected -
+
+# So is the rest of every speech that's cut.
+awk '{ printf "A: A\r// W: I\r A\r" }' expected | refuse
+seq 3 3 300000 > expected
+cut -d ' ' -f 3 err | diff expected -
