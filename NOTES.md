@@ -2,8 +2,7 @@
 
 ## Open questions about the spec
 
-- May a step round a size up past the limit of 1,000,000? For now the limit is on the size that's
-  printed, so that balloon is too large, as one of 700,000 is with a step of 600,000.
+None.
 
 ## Rules that must always hold
 

@@ -1,5 +1,8 @@
 # Reviews
 
+The owner has since decided all twelve cases below. The bare CR in 1 is mended, and so are 5, 8, 9 (where a digit
+follows the `#`) and 10. The others stay as they are.
+
 ## 2027-01-06, at 75f6909
 
 **No bug found.**
