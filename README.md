@@ -126,7 +126,8 @@ Each line is the first of these that it matches:
   and `GUARD 2:10 MINUTES!` needs a space after its colon.
 
 Labels and headings have no marks and need no widths. Each speech's dialogue is read by itself, by the
-rules above. A script may have any number of speeches, but needs one.
+rules above. A script may have any number of speeches, but needs one. A malformed line ends the speech
+above, and the dialogue that's indented below it isn't read.
 
 **Brackets** hold items in any order, with commas between: ratios as `--ratio` takes them, and at most one
 `max WxH`, the room, with two lengths above 0. Spaces may surround an item and follow the brackets. With no
@@ -156,6 +157,14 @@ has been closed, it ends quietly with 141, as other commands do.
 
 The proofs take your options, your widths and a script's ratios and rooms as the program has read them. That it
 reads them correctly is [only tested](#only-tested), and so are its error messages.
+
+### Proved for any input
+
+The claims are in src/endings.stet.
+
+- **Line endings.** Turning a file's line endings into LF gives the same text whether they're all LF, all CRLF
+  or all CR, and no CR is left in a speech, a script or the widths once it's read. That the command's answers and
+  messages are then the same, even if a file mixes its endings, is only tested.
 
 ### Proved for any speech
 
@@ -192,6 +201,9 @@ The claims start at src/comic.stet.
 - **Reading.** No line is lost. Apart from blank lines and comments, each belongs to exactly one heading or speech,
   in order, or else the script is refused. A speech has its own label and brackets, and its dialogue is all that
   follows the colon and all its indented lines.
+- **Labels.** A speech has its whole label, up to the first `[` or the first colon that isn't between two digits.
+- **Comments.** No speech goes on past a comment that has a colon. No line that begins with `//`, indented or not,
+  is part of a speech.
 - **Every speech, or nothing.** The output is each heading and each speech once and in order, with a blank
   line between each two, and nothing else. Under its label, a speech is lettered at its winning ratio, by all the
   rules above. No part of a refused script is printed.
@@ -209,8 +221,8 @@ The claims start at src/comic.stet.
   byte-order mark.
 - Splitting the widths file into rows and columns, reading a character's name, and which files are refused.
   Given the rows, it's proved that each of their widths is kept and that none is made up.
-- Reading the ratios and the room in a speech's brackets, and telling a heading or an indented line by its first
-  character.
+- Reading the ratios and the room in a speech's brackets, and telling a heading or an indented line by how it
+  begins. Given that, it's proved that no speech goes on past a heading.
 - That a script's messages cover all its mistakes, in order, and list the right widths and sizes.
 - Reading a number, and writing a length's digits. It's proved which lengths are printed.
 - How many spaces center each line in the terminal.
