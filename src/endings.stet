@@ -14,10 +14,7 @@ pub proof fn ending_changes_nothing(text: Str, lines: [List<u8>], ending: [u8]) 
   require text.bytes == lines.join(ending)
   claim to_line_feeds(text).bytes == lines.join("\n")
 
-  join_lacks(lines, "\n", '\r')
-  join_lacks(lines, "\r", '\n')
   replace_joints(lines, ending, "\n")
   nothing_to_replace(lines.join("\n"), "\r\n", 0)
-  nothing_to_replace(lines.join("\n"), "\r", 0)
   nothing_to_replace(lines.join("\r"), "\r\n", 1)
 }

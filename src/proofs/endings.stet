@@ -1,10 +1,5 @@
 part of endings
 
-proof fn join_lacks(lines: [List<u8>], joint: [u8], byte: u8) {
-  require not joint.has(byte), every line in lines { not line.has(byte) }
-  claim not lines.join(joint).has(byte)
-}
-
 proof fn nothing_to_replace(text: [u8], ending: [u8], at: Int) {
   require 0 <= at < ending.size, not text.has(ending[at])
   claim text.replace(ending, "\n") == text
@@ -17,8 +12,6 @@ proof fn replace_joints(lines: [List<u8>], joint: [u8], other: [u8]) {
 
   if lines.size > 1 {
     replace_joints(lines[1..], joint, other)
-    prove lines.join(joint) == lines[0] + joint + lines[1..].join(joint)
-    prove lines.join(other) == lines[0] + other + lines[1..].join(other)
     replace_first(lines[0], joint, lines[1..].join(joint), other)
   }
 }
@@ -29,6 +22,4 @@ proof fn replace_first(line: [u8], joint: [u8], rest: [u8], other: [u8]) {
 
   text = line + joint + rest
   prove appears_at(text, joint, line.size)
-  prove every at in 0..line.size { not appears_at(text, joint, at) }
-  prove text.find_bytes(joint) == line.size
 }
