@@ -1,42 +1,34 @@
 # Notes
 
-## Open questions about the spec
-
-None.
-
 ## Rules that must always hold
 
 1. Every word comes out once, whole, in order and with its emphasis.
-2. By measured width, the lines never narrow and then widen again.
-3. On three lines or more, some line is wider than both the top and the bottom line, unless no breaks
-   of that speech could do that. One line or two are always allowed, whichever is wider.
-4. Every corner of every line is inside the padded oval, at the size that's printed. The padded oval is
+2. By measured width, the lines never narrow and then widen again. Three lines or more also taper, which
+   means that some line is wider than both the top and the bottom line, unless no breaks of that speech
+   could do that. One line or two are always allowed, whichever is wider. The size ends with
+   ` (too brief to taper)` exactly when the printed lines don't taper.
+3. Every corner of every line is inside the padded oval, at the size that's printed. The padded oval is
    the balloon with the padding taken off its top, bottom, left and right.
-5. No layout that rules 2 and 3 allow fits a smaller balloon of my proportions, before any rounding to a
-   step. So letting one or two lines compete never makes a balloon larger.
-6. A character that I gave no width for is reported, and never guessed at. The report names just the
-   missing characters, each in the face that's missing.
-7. The size ends with ` (too brief to taper)` exactly when no printed line is wider than both the top
-   and the bottom line.
-8. A speech of more than 500 words is refused before any search, with its count and the limit. A mistake
-   in the marks is reported ahead of that, and that ahead of the missing widths of rule 6.
-9. Every speech of a script comes out once, in order, under its own whole label, exactly as it would
-   alone at its winning ratio, or else nothing is printed.
-10. No balloon of a script exceeds its room, and none of its ratios that fits has less area. Both go by
-    the size that's printed, which is the rounded one if there's a step.
-11. One run reports all of a script's malformed lines, refused speeches and missing widths, before any
-    search. Only if there are none does it report the speeches that no ratio fits, and then all of them.
-12. With a step, every balloon's width and height are whole numbers of steps, and each is less than one
-    step above what its lines need at its ratio. At any one ratio, a step changes only the size.
-13. In a script, no speech goes on past a heading or a comment that has a colon, and no line that begins
-    with `//`, indented or not, is ever lettered.
-14. Whether lines end in LF, CRLF or CR changes no answer and no message.
+4. No layout that rule 2 allows fits a smaller balloon of the letterer's proportions, before any rounding
+   to a step. A step makes the width and the height whole numbers of steps, each less than one step above
+   what the lines need. At any one ratio, it changes only the size.
+5. A character that has no width is reported, and never guessed at. The report names just the missing
+   characters, each in the face that's missing.
+6. A speech of more than 500 words is refused before any search, with its count and the limit. A mistake
+   in the marks is reported ahead of that, and that ahead of the missing widths of rule 5.
+7. Every speech of a script comes out once, in order, under its own whole label, exactly as it would
+   alone at its winning ratio, or else nothing is printed. No speech goes on past a heading or a comment
+   that has a colon, and no line that begins with `//`, indented or not, is ever lettered.
+8. No balloon of a script exceeds its room, and none of its ratios that fits has less area. Both go by
+   the size that's printed, which is the rounded one if there's a step.
+9. One run reports all of a script's malformed lines, refused speeches and missing widths, before any
+   search. Only if there are none does it report the speeches that no ratio fits, and then all of them.
+10. Whether lines end in LF, CRLF or CR changes no answer and no message.
 
 ## Other rules that a user would notice
 
-- Without `--script`, one run fits one speech. A blank line doesn't start another balloon, and an empty
-  speech is refused.
-- The widest line of a taper may be any inner line, and neighbors may be equally wide.
+- Without `--script`, a blank line doesn't start another balloon.
+- Neighboring lines of a taper may be equally wide.
 - Each line is a box of its measured width and the full line height, and the stack is centered in the
   oval both ways. There's no kerning, and a hyphen isn't a place to break.
 - A character is one Unicode code point. Capitals and small letters are separate, and a combining
@@ -57,7 +49,6 @@ None.
 - Several indented lines in a row with no speech above them get one message, at the first. It mentions
   the comment if one with a colon cut them off. But an indented `//` always gets its own message, even
   among them or below a malformed line.
-- The dialogue of a malformed line isn't read, so its marks and widths are checked once the line is mended.
 - A script with no speech is refused with no line number, and only if it has no malformed line, which
   may have been meant as one.
 - A mistake in the widths file, or a script that isn't UTF-8, is reported alone.
