@@ -648,6 +648,78 @@ test "the least rounded area wins, and then the first listed" with scenarios {
   })
 }
 
+test "escapes and emphasis inside a word are measured without their marks" with scenarios {
+  stdout = """
+    \\*SIGH\\* THIS IS   55.3
+    UN*BELIEV*ABLE,    65.2
+          JOE!         17.6
+
+    balloon: 78.023 wide, 52.015 high
+
+    """
+  with_tool(() => {
+    write_file("speech", "\u{feff}" + `\*SIGH\* THIS IS UN*BELIEV*ABLE, JOE!` + "\n")
+    expect run_command("{usual} --show-widths speech") == CommandResult { stdout }
+  })
+}
+
+test "a no-break space keeps two words on one line" with scenarios {
+  with_tool(() => {
+    write_file("hand", "  // My hand\n{sample_widths}U+00A0 2.6 2.9\n")
+    expect run_command("{usual} -r 1:2 --show-widths", input: "CALL DR.\u{a0}NO NOW!\n")
+      == printed(" CALL    19.4\nDR.\u{a0}NO   27.1\n NOW!    21.8", "35.383 wide, 70.765 high")
+  })
+}
+
+test "a wedge of three lines gets the remark if the speech can't taper" with scenarios {
+  with_tool(() => {
+    expect run_command("{usual} -r 1:2", input: "WHERE WERE YOU?\n")
+      == printed("WHERE\nWERE\nYOU?", "38.343 wide, 76.685 high (too brief to taper)")
+  })
+}
+
+test "a missing space and a missing face are listed where they first appear" with scenarios {
+  with_tool(() => {
+    write_file("hand", "H 5.6\nO 5.9 7\n")
+    expect run_command(usual, input: "OH *OH* NO\n")
+      == refusal(1, "no width was given for space (regular), H (emphasized), N (regular)")
+  })
+}
+
+test "a character can't be listed again by its code" with scenarios {
+  with_tool(() => {
+    write_file("hand", "A 5.6\r\rU+0041 6\r")
+    expect run_command(usual, input: "A\n")
+      == refusal(1, "line 3 of the widths: this character is already listed")
+  })
+}
+
+test "each speech of a script has its own room for its rounded balloon" with scenarios {
+  text = "JOE [3:2, 3:1, max 78x47]: UNBELIEVABLE!\nJOE [3:2, 3:1, max 77.9x47]: UNBELIEVABLE!\n"
+  blocks = [
+    brief("JOE", "UNBELIEVABLE!", "78 wide, 26 high"),
+    brief("JOE", "UNBELIEVABLE!", "70 wide, 47 high"),
+  ]
+  with_tool(() => {
+    expect run_command("--script {usual} --step 1", input: text)
+      == CommandResult { stdout: blocks.join("\n") }
+  })
+}
+
+test "#BLESSED is a heading, [1,5] is two ratios and an indented label is dialogue" with scenarios {
+  blocks = ["#BLESSED\n", brief("MARA", "HE SAID JOE: NO!", "103.685 wide, 20.737 high")]
+  with_tool(() => {
+    expect run_script("#BLESSED\nMARA [1,5]: HE SAID\n  JOE: NO!\n")
+      == CommandResult { stdout: blocks.join("\n") }
+  })
+}
+
+test "a script whose only speech is commented out has none" with scenarios {
+  with_tool(() => {
+    expect run_script("# PAGE 1\n// JOE: NO!\n") == refusal(1, "the script has no speeches")
+  })
+}
+
 // In the generated speeches, a word is some letters I or W, and each letter may be emphasized.
 type Letter { is_wide: Bool, is_emphasized: Bool }
 type Spelling = List<Letter> where 1 <= it.size <= 6
