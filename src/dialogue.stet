@@ -27,7 +27,7 @@ pub fn parse(text: Str) -> List<Word> {
 
   glyphs = read_marks(text.char_list())
   var words = List<Word>()
-  runs = glyphs.split_where(glyph => glyph.char is ' ' | '\t' | '\n' | '\r' | '\u{c}')
+  runs = glyphs.split_where(glyph => glyph.char is ' ' | '\t' | '\n' | '\u{c}')
   for at, run in runs {
     invariant words == runs[..at].filter(word => word.size > 0)
 

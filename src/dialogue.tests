@@ -1,6 +1,8 @@
+import ./endings { to_line_feeds }
+
 // Shows the words with their emphasized letters as capitals.
 fn sketch(text: Str) -> List<Text> {
-  parse(text).map(
+  parse(to_line_feeds(text)).map(
     word => word
       .map(glyph => {
         if glyph.face == :emphasized { "{glyph.char}".upper_ascii() } else { "{glyph.char}" }
@@ -27,7 +29,11 @@ test "bad markup is reported with its line" {
   expect parse("*a*\nb *c\nd") fails BadMarkup { line_number: 2, mistake: :unclosed }
   expect parse("**a**") fails BadMarkup { line_number: 1, mistake: :doubled }
   expect parse(each(`a\b`, `a\ b`, `a\`)) fails BadMarkup { line_number: 1, mistake: :bad_escape }
-  expect parse("a\r\n\nb\\\nc") fails BadMarkup { line_number: 3, mistake: :bad_escape }
+  expect parse(to_line_feeds("a\r\n\nb\\\nc")) fails BadMarkup {
+    line_number: 3,
+    mistake: :bad_escape,
+  }
+
   expect parse("*a\n b**\n") fails BadMarkup { line_number: 2, mistake: :doubled }
 }
 

@@ -1,10 +1,25 @@
-// A line may end in LF, CRLF or a CR alone. The rest of the program only has to know of LF.
+// A line may end in LF, CRLF or a CR alone. Each input goes through `to_line_feeds` as it's read,
+// so the rest of the program only has to know of LF.
 part proofs/endings
 
 pub fn to_line_feeds(text: Str) -> Text {
   claim not result.has('\r')
 
   text.replace("\r\n", "\n").replace("\r", "\n")
+}
+
+pub data Line { number: Int, text: Str }
+
+// Splits a text at its line feeds, and numbers the lines from 1.
+pub fn lines_of(text: Str) -> List<Line> {
+  claim result.map(line => line.text.bytes) == text.bytes.parts('\n')
+  claim every at, line in result { line.number == at + 1 }
+
+  // Str's `lines` would drop a U+FEFF at the start. The byte-order mark is gone by now, so that one
+  // is a character like any other.
+  var lines = List<Line>()
+  for line in text.split('\n') { lines.push(Line { number: lines.size + 1, text: line }) }
+  lines
 }
 
 // Whichever ending a file has, it's read as the same text.

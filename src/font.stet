@@ -1,6 +1,7 @@
 // The letterer's character widths. Each line of their file has a character, its regular width and,
 // if it has one, its emphasized width.
 import unicode
+import ./endings
 import ./lengths { Length }
 
 pub type Face = regular | emphasized
@@ -45,11 +46,9 @@ type Row { line_number: Int, columns: List<Str> }
 
 fn rows_of(text: Str) -> List<Row> {
   var rows = List<Row>()
-
-  // `lines` would drop a U+FEFF at the start, but the caller has taken off the byte-order mark.
-  for index, line in text.split('\n').list() {
-    if line.is_blank() or line.trim().starts_with("//") { continue }
-    rows.push(Row { line_number: index + 1, columns: line.words().list() })
+  for line in endings.lines_of(text) {
+    if line.text.is_blank() or line.text.trim().starts_with("//") { continue }
+    rows.push(Row { line_number: line.number, columns: line.text.words().list() })
   }
 
   rows

@@ -43,8 +43,8 @@ pub spec fn glyphs_in(chars: [Char]) -> [Glyph] {
   earlier + [Glyph { char, face: if ends_in_emphasis(chars) { :emphasized } else { :regular } }]
 }
 
-// A space, a tab or a line break, of which a form feed is one.
-pub spec fn is_gap(glyph: Glyph) -> Bool { glyph.char is ' ' | '\t' | '\n' | '\r' | '\u{c}' }
+// A space, a tab, a line feed or a form feed.
+pub spec fn is_gap(glyph: Glyph) -> Bool { glyph.char is ' ' | '\t' | '\n' | '\u{c}' }
 
 pub spec fn words_in(chars: [Char]) -> [List<Glyph>] {
   glyphs_in(chars).split_where(glyph => is_gap(glyph)).filter(word => word.size > 0)

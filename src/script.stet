@@ -1,5 +1,6 @@
 // Reads a script into its headings and speeches. The dialogue is left as it was typed.
 import ./brackets { Brackets }
+import ./endings
 
 const blanks = ascii_set(" \t")
 
@@ -139,19 +140,15 @@ pub fn parse(text: Str) -> List<Entry> {
 // The lines that aren't skipped.
 fn lines_of(text: Str) -> List<Line> {
   claim result.map(line => line.text.bytes)
-    == text.bytes.line_list().filter(line => not is_skipped(line))
+    == text.bytes.parts('\n').filter(line => not is_skipped(line))
 
   var lines = List<Line>()
-
-  // Str's `lines` would drop a U+FEFF at the start, but the caller has taken off the byte-order
-  // mark.
-  for index, bytes in text.bytes.lines() {
-    line = bytes.utf8() else panic("a line break is never inside a character")
-    if line.trim_end_chars(blanks).is_empty() { continue }
+  for line in endings.lines_of(text) {
+    if line.text.trim_end_chars(blanks).is_empty() { continue }
 
     // A comment with a colon may be the first line of a speech that was cut.
-    if line.starts_with("//") and not line.has(':') { continue }
-    lines.push(Line { number: index + 1, text: line })
+    if line.text.starts_with("//") and not line.text.has(':') { continue }
+    lines.push(Line { number: line.number, text: line.text })
   }
 
   lines

@@ -10,7 +10,8 @@ fn malformed(line_number: Int, mistake: Mistake) -> Entry {
 
 test "a speech goes on over indented lines, past the lines that are skipped" {
   lines = ["# PAGE 1 ", "MARA: ONE", "// a note", " \t", "\tTWO", "", "  THREE", "MARA:FOUR"]
-  expect parse(lines.join(each("\n", "\r\n")) + each("", "\n", "\r\n")) == [
+  text = lines.join(each("\n", "\r\n")) + each("", "\n", "\r\n")
+  expect parse(endings.to_line_feeds(text)) == [
     :heading("# PAGE 1 "),
     plain("MARA", " ONE\n\tTWO\n  THREE", [2, 5, 7]),
     plain("MARA", "FOUR", [8]),
