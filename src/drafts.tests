@@ -1,7 +1,7 @@
 // Draws whole scripts, and works out from README.md what should be printed for them, given what
 // each dialogue prints alone. This calls none of the program's functions.
 import random { Rng }
-import ./helpers { with_mixed_endings }
+import ./helpers { PrintedSize, printed_size, with_mixed_endings }
 import ./jobs { decimal }
 
 pub type Draft {
@@ -46,7 +46,7 @@ fn Draft.add_cut_speech(edit self, edit rng: Rng) {
   _ = @add_line(one_of(["// A: *B", "//:", "//A [2]:", "// AT 3:00"], edit rng), edit rng)
 }
 
-type Outcome { output: Text, width: Int, height: Int }
+type Outcome { output: Text, size: PrintedSize }
 
 fn Draft.add_speech(edit self, edit rng: Rng, alone: fn(Str, Str) -> Text) {
   phrases: List<Text> = ["NO!", "*GET* DOWN!", "AT 3:00", "I TOLD *YOU NEVER*", "UNBELIEVABLE!"]
@@ -56,14 +56,18 @@ fn Draft.add_speech(edit self, edit rng: Rng, alone: fn(Str, Str) -> Text) {
   })
 
   options: List<Text> = if items.is_empty() { [""] } else { items.map(ratio => " -r {ratio}") }
-  var outcomes = options.map(option => outcome_of(alone(said.join("\n"), option)))
+  var outcomes = options.map(option => {
+    output = alone(said.join("\n"), option)
+    Outcome { output, size: printed_size(output) }
+  })
+
   if rng.below(2) == 0 {
     // The room is about one ratio's size, so that a thousandth decides.
-    near = outcomes[rng.below(outcomes.size)]
+    near = outcomes[rng.below(outcomes.size)].size
     width = near.width + [-1, 0, 0, 0, 30_000][rng.below(5)]
     height = near.height + [-1, 0, 0, 0, 30_000][rng.below(5)]
     items.insert(rng.below(items.size + 1), "max {decimal(width)}x{decimal(height)}")
-    outcomes.retain(outcome => outcome.width <= width and outcome.height <= height)
+    outcomes.retain(outcome => outcome.size.width <= width and outcome.size.height <= height)
   }
 
   label = one_of(["MARA", "1. Zoë (off)", "/*]#", "SIGN (10:30 PM)", "0:09:59"], edit rng)
@@ -74,7 +78,7 @@ fn Draft.add_speech(edit self, edit rng: Rng, alone: fn(Str, Str) -> Text) {
   }
 
   // The sort is stable, so the first listed wins a tie.
-  match outcomes.sorted_by(outcome => outcome.width * outcome.height).first() {
+  match outcomes.sorted_by(outcome => outcome.size.width * outcome.size.height).first() {
     some(best) => @blocks.push("{label}:\n{best.output}")
     none => @misfits.push(start)
   }
@@ -107,16 +111,6 @@ fn bracketed(items: [Text], edit rng: Rng) -> Text {
   if items.is_empty() { return "" }
   space = one_of(["", " ", "  "], edit rng)
   "[{space}{items.join("{space},{space}")}{space}]{space}"
-}
-
-fn outcome_of(output: Str) -> Outcome {
-  (_, some(size)) = output.cut_text("\nballoon: ") else panic("no size was printed")
-  [width, height] = size.words().filter_map(word => word.to_float()) else panic("two sizes")
-  Outcome { output, width: thousandths(width), height: thousandths(height) }
-}
-
-fn thousandths(units: F64) -> Int {
-  (units * 1000.0).round().to_int() else panic("it's a length")
 }
 
 fn one_of(choices: [Text], edit rng: Rng) -> Text { choices[rng.below(choices.size)] }

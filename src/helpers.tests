@@ -18,3 +18,16 @@ pub fn with_mixed_endings(lines: [Text], edit rng: Rng) -> Text {
 
   text
 }
+
+pub data PrintedSize { width: Int, height: Int }
+
+// Reads the balloon's size, in thousandths, from what's printed for one speech.
+pub fn printed_size(output: Str) -> PrintedSize {
+  (_, some(size)) = output.cut_text("\nballoon: ") else panic("no size was printed")
+  [width, height] = size.words().filter_map(word => word.to_float()) else panic("two sizes")
+  PrintedSize { width: thousandths(width), height: thousandths(height) }
+}
+
+fn thousandths(units: F64) -> Int {
+  (units * 1000.0).round().to_int() else panic("it's a length")
+}

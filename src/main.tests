@@ -1,24 +1,12 @@
 // These tests run the real main on a simulated machine.
 import random
 import server/scenarios { CommandResult, run_command, write_file }
+import ./command/harness {
+  block, printed, refusal, run_script, sample_widths, unclosed, usual, with_tool,
+}
 import ./drafts
-import ./helpers { with_mixed_endings }
+import ./helpers { printed_size, with_mixed_endings }
 import ./jobs { Job }
-
-const sample_widths: Str = embed "../examples/widths.txt"
-const usual = "--widths hand --line-height 9 --padding 4"
-
-fn with_tool(scene: fn()) {
-  scenarios.run(main, autostart: false, files: [("hand", sample_widths)], scene)
-}
-
-fn printed(lines: Str, size: Str) -> CommandResult {
-  CommandResult { stdout: "{lines}\n\nballoon: {size}\n" }
-}
-
-fn refusal(exit_code: u8, message: Str) -> CommandResult {
-  CommandResult { exit_code, stderr: "balloon: {message}\n" }
-}
 
 test "emphasizing one word moves the breaks" with scenarios {
   plain = """
@@ -116,21 +104,18 @@ test "the options and both files decide the size" with scenarios {
 test "a mistake in the speech or the widths exits with 1" with scenarios {
   with_tool(() => {
     expect run_command(usual, input: "Hi *é* i\u{1b}")
-      == refusal(1, "no width was given for i (regular), é (emphasized), U+001B (regular)")
-    expect run_command(usual, input: " \n") == refusal(1, "the speech has no words")
-    expect run_command(usual, input: "OH\n*NO") == refusal(
-      1,
-      `line 2 of the speech: this emphasis is never closed (write \* for an asterisk)`,
-    )
+      == refusal(1, ["no width was given for i (regular), é (emphasized), U+001B (regular)"])
+    expect run_command(usual, input: " \n") == refusal(1, ["the speech has no words"])
+    expect run_command(usual, input: "OH\n*NO") == refusal(1, ["line 2 of the speech: {unclosed}"])
     expect run_command("-w hand -l 1000000 -p 0", input: "OH")
-      == refusal(1, "the balloon would be more than 1000000 units wide or high")
+      == refusal(1, ["the balloon would be more than 1000000 units wide or high"])
 
     write_file("twice", "A 1 2\nA 1 2")
     expect run_command("-w twice -l 9 -p 4", input: "A")
-      == refusal(1, "line 2 of the widths: this character is already listed")
+      == refusal(1, ["line 2 of the widths: this character is already listed"])
     write_file("latin1", [0xe9, ' ', '1'])
     expect run_command("-w latin1 -l 9 -p 4", input: "A")
-      == refusal(1, "the widths must be UTF-8 text")
+      == refusal(1, ["the widths must be UTF-8 text"])
   })
 }
 
@@ -142,7 +127,7 @@ test "a speech may have 500 words, and no more" with scenarios {
     expect run_command(options, input: "{longest}\n")
       == printed(longest, "1413.6 wide, 14.136 high (too brief to taper)")
     expect run_command(options, input: "{longest} I\n")
-      == refusal(1, "the speech has 501 words, and the limit is 500")
+      == refusal(1, ["the speech has 501 words, and the limit is 500"])
   })
 }
 
@@ -156,7 +141,7 @@ test "the limit counts words as they're read" with scenarios {
     result = run_command(options, input: "{longest} * *\n\n")
     expect result.exit_code == 0 and result.stdout.starts_with("{longest}\n\n")
     expect run_command(options, input: "I\tI\r\nI\u{c}".repeat(400))
-      == refusal(1, "the speech has 1200 words, and the limit is 500")
+      == refusal(1, ["the speech has 1200 words, and the limit is 500"])
   })
 }
 
@@ -164,14 +149,12 @@ test "too many words are reported after bad marks, and before missing widths" wi
   options = "-w narrow -l 10 -p 0 -r 100:1"
   with_tool(() => {
     write_file("narrow", "space 1\nI 1\n")
-    expect run_command(options, input: "I ".repeat(501) + "\n*Z") == refusal(
-      1,
-      `line 2 of the speech: this emphasis is never closed (write \* for an asterisk)`,
-    )
+    expect run_command(options, input: "I ".repeat(501) + "\n*Z")
+      == refusal(1, ["line 2 of the speech: {unclosed}"])
     expect run_command(options, input: "I ".repeat(500) + "Z\n")
-      == refusal(1, "the speech has 501 words, and the limit is 500")
+      == refusal(1, ["the speech has 501 words, and the limit is 500"])
     expect run_command(options, input: "I ".repeat(499) + "Z\n")
-      == refusal(1, "no width was given for Z (regular)")
+      == refusal(1, ["no width was given for Z (regular)"])
   })
 }
 
@@ -179,7 +162,7 @@ test "a row for U+FEFF after the byte-order mark gives no other character a widt
   with_tool(() => {
     write_file("marked", "\u{feff}\u{feff} 1 2\n")
     expect run_command("-w marked -l 9 -p 4", input: "1")
-      == refusal(1, "no width was given for 1 (regular)")
+      == refusal(1, ["no width was given for 1 (regular)"])
   })
 }
 
@@ -189,16 +172,16 @@ test "a long list of missing widths isn't cut short" with scenarios {
   names = ideographs.map(ideograph => "{ideograph} (emphasized)")
   with_tool(() => {
     expect run_command(usual, input: "*{ideographs.join("")}*")
-      == refusal(1, "no width was given for {names.join(", ")}")
+      == refusal(1, ["no width was given for {names.join(", ")}"])
   })
 }
 
 test "a file that can't be read exits with 2" with scenarios {
   with_tool(() => {
     expect run_command("{usual} x")
-      == refusal(2, `can't read the speech: "x": no such file or folder`)
+      == refusal(2, [`can't read the speech: "x": no such file or folder`])
     expect run_command("-w x -l 9 -p 4")
-      == refusal(2, `can't read the widths: "x": no such file or folder`)
+      == refusal(2, [`can't read the widths: "x": no such file or folder`])
   })
 }
 
@@ -212,11 +195,10 @@ test "a missing or impossible option exits with 2" with scenarios {
 
 test "a ratio with a fourth decimal place is told the limit" with scenarios {
   with_tool(() => {
-    expect run_command("{usual} -r 1.3333", input: "OH") == refusal(
-      2,
+    expect run_command("{usual} -r 1.3333", input: "OH") == refusal(2, [
       "--ratio has to be two numbers such as 3:2, or one such as 1.5, each from 0.001 to 1000000"
         + " with at most 3 decimal places (see --help)",
-    )
+    ])
   })
 }
 
@@ -244,11 +226,6 @@ test "wherever a number is refused, the message names the limit that it broke" w
   })
 }
 
-fn refusals(messages: [Text]) -> CommandResult {
-  CommandResult { exit_code: 1, stderr: messages.map(message => "balloon: {message}\n").join("") }
-}
-
-const unclosed = `this emphasis is never closed (write \* for an asterisk)`
 const no_colon = "expected a colon after the label and any brackets, as in MARA [3:2]: GET DOWN!"
 
 const bad_ratio = "expected a ratio such as 3:2 or 1.5, or a room such as max 80x40, with numbers"
@@ -332,7 +309,7 @@ test "the least area that fits the room wins, to a thousandth" with scenarios {
     ("max 60x60", "58.131 wide, 38.754 high"),
   ]
   text = cases.map(((items, _)) => "JOE [{items}]: DON'T TOUCH THAT!\n").join("")
-  stdout = cases.map(((_, size)) => "JOE:\nDON'T\nTOUCH\nTHAT!\n\nballoon: {size}\n").join("\n")
+  stdout = cases.map(((_, size)) => block("JOE:\nDON'T\nTOUCH\nTHAT!", size)).join("\n")
   with_tool(() => {
     expect run_command("--script {usual}", input: text) == CommandResult { stdout }
   })
@@ -355,8 +332,8 @@ test "a speech that no ratio fits is told what each needs" with scenarios {
   too_wide = "line 2 of the script: no ratio fits in 70x40: 3:2 needs 69.81 wide, 46.54 high;"
     + " 3:1 needs 77.583 wide, 25.861 high"
   with_tool(() => {
-    expect run_command("--script {usual}", input: text) == refusal(1, too_wide)
-    expect run_command("--script {usual}", input: "{text}JOE [1000000]:\n NO!") == refusals([
+    expect run_command("--script {usual}", input: text) == refusal(1, [too_wide])
+    expect run_command("--script {usual}", input: "{text}JOE [1000000]:\n NO!") == refusal(1, [
       too_wide,
       "line 3 of the script: no ratio fits: 1000000:1 is over the limit of 1000000 units wide or high",
     ])
@@ -367,12 +344,12 @@ test "a script's mistakes are reported in order, ahead of what doesn't fit" with
   options = "--script {usual}"
   with_tool(() => {
     expect run_command(options, input: "MARA: GET DOWN!\nJOE: *GET DOWN!\nMARA: NOW!*\n")
-      == refusals(["line 2 of the script: {unclosed}", "line 3 of the script: {unclosed}"])
+      == refusal(1, ["line 2 of the script: {unclosed}", "line 3 of the script: {unclosed}"])
     expect run_command(
       options,
       input: "# PAGE 1\nMARA: GET DOWN!\nJOE [2:1, max 5x5]: NOW?\nAND STAY DOWN!\n",
-    ) == refusal(1, "line 4 of the script: {no_colon}")
-    expect run_command(options, input: " A\nB: é\nC:\nD:{" I".repeat(501)}") == refusals([
+    ) == refusal(1, ["line 4 of the script: {no_colon}"])
+    expect run_command(options, input: " A\nB: é\nC:\nD:{" I".repeat(501)}") == refusal(1, [
       "line 1 of the script: this line is indented, but there's no speech for it to go on with",
       "line 3 of the script: the speech has no words",
       "line 4 of the script: the speech has 501 words, and the limit is 500",
@@ -381,27 +358,17 @@ test "a script's mistakes are reported in order, ahead of what doesn't fit" with
 
     write_file("hand", sample_widths.replace("Z 5.1 6.1\n", ""))
     expect run_command(options, input: "MARA: GET DOWN!\nJOE [3:0]: NOW?\nMARA: *ZAP* IT!\n")
-      == refusals(["line 2 of the script: {bad_ratio}", "no width was given for Z (emphasized)"])
+      == refusal(1, ["line 2 of the script: {bad_ratio}", "no width was given for Z (emphasized)"])
   })
 }
 
 test "indented lines in a row with no speech above get one message, at the first" with scenarios {
   with_tool(() => {
-    expect run_command("--script {usual}", input: "# PAGE 1\n  NO!\n  NO!\nJOE: NO!\n") == refusal(
-      1,
-      "line 2 of the script: this line is indented, but there's no speech for it to go on with",
-    )
+    expect run_command("--script {usual}", input: "# PAGE 1\n  NO!\n  NO!\nJOE: NO!\n")
+      == refusal(1, [
+        "line 2 of the script: this line is indented, but there's no speech for it to go on with",
+      ])
   })
-}
-
-// Runs a script with widths for / and # too, so that no missing width hides a misread line.
-fn run_script(text: Str) -> CommandResult {
-  write_file("hand", sample_widths + "/ 3 3.6\n# 5.5 6.6\n")
-  run_command("--script {usual}", input: text)
-}
-
-fn brief(label: Str, lines: Str, size: Str) -> Text {
-  "{label}:\n{lines}\n\nballoon: {size} (too brief to taper)\n"
 }
 
 const after_comment = "this line is indented, but the comment above it has a colon, so there's no"
@@ -410,15 +377,15 @@ const after_comment = "this line is indented, but the comment above it has a col
 test "the rest of a speech that's commented out doesn't go to the speaker above" with scenarios {
   with_tool(() => {
     expect run_script("MARA: HI\n// JOE: I WILL\n  KILL YOU!\n")
-      == refusal(1, "line 3 of the script: {after_comment}")
+      == refusal(1, ["line 3 of the script: {after_comment}"])
   })
 }
 
 test "a note may stand inside a speech, and a whole speech may be commented out" with scenarios {
   text = "MARA: GET\n// louder\n  DOWN!\n// JOE: I WILL\n//   KILL YOU!\nJOE: NOT\n  NOW!\n"
   blocks = [
-    brief("MARA", " GET\nDOWN!", "48.531 wide, 32.354 high"),
-    brief("JOE", "NOT\nNOW!", "45.284 wide, 30.189 high"),
+    block("MARA:\n GET\nDOWN!", "48.531 wide, 32.354 high (too brief to taper)"),
+    block("JOE:\nNOT\nNOW!", "45.284 wide, 30.189 high (too brief to taper)"),
   ]
   with_tool(() => {
     expect run_script(text) == CommandResult { stdout: blocks.join("\n") }
@@ -429,11 +396,11 @@ test "a time of day doesn't cut a label short" with scenarios {
   text = "CAPTION (10:30 PM): LATER\nCLOCK 1:02:03 [2:1]:5 TO GO!\nCAP 2: 10:30 PM\nCAP 3:LATER\n"
     + "CAP:10:45\n"
   blocks = [
-    brief("CAPTION (10:30 PM)", "LATER", "37.317 wide, 24.878 high"),
-    brief("CLOCK 1:02:03", "5 TO GO!", "49.5 wide, 24.75 high"),
-    brief("CAP 2", "10:30\n PM", "44.441 wide, 29.627 high"),
-    brief("CAP 3", "LATER", "37.317 wide, 24.878 high"),
-    brief("CAP", "10:45", "33.758 wide, 22.505 high"),
+    block("CAPTION (10:30 PM):\nLATER", "37.317 wide, 24.878 high (too brief to taper)"),
+    block("CLOCK 1:02:03:\n5 TO GO!", "49.5 wide, 24.75 high (too brief to taper)"),
+    block("CAP 2:\n10:30\n PM", "44.441 wide, 29.627 high (too brief to taper)"),
+    block("CAP 3:\nLATER", "37.317 wide, 24.878 high (too brief to taper)"),
+    block("CAP:\n10:45", "33.758 wide, 22.505 high (too brief to taper)"),
   ]
   with_tool(() => {
     expect run_script(text) == CommandResult { stdout: blocks.join("\n") }
@@ -443,22 +410,25 @@ test "a time of day doesn't cut a label short" with scenarios {
 test "a time of day doesn't hide a forgotten indent" with scenarios {
   with_tool(() => {
     expect run_script("MARA: MEET ME\n{each("AT 10:30 SHARP!", "GUARD 2:10 MINUTES!")}\n")
-      == refusal(1, "line 2 of the script: {no_colon}")
+      == refusal(1, ["line 2 of the script: {no_colon}"])
   })
 }
 
 test "a script's line may end in a carriage return alone" with scenarios {
   page = "# PAGE 1\rMARA: GET\r  DOWN!\n// NOTE\rJOE: NO!\r\nMARA: NOW!\r"
-  no = brief("JOE", "NO!", "29.796 wide, 19.864 high")
+  no = block("JOE:\nNO!", "29.796 wide, 19.864 high (too brief to taper)")
   blocks = [
     "# PAGE 1\n",
-    brief("MARA", " GET\nDOWN!", "48.531 wide, 32.354 high"),
+    block("MARA:\n GET\nDOWN!", "48.531 wide, 32.354 high (too brief to taper)"),
     no,
-    brief("MARA", "NOW!", "34.955 wide, 23.303 high"),
+    block("MARA:\nNOW!", "34.955 wide, 23.303 high (too brief to taper)"),
   ]
   with_tool(() => {
     expect run_script(each("MARA: HI\rJOE: NO!\r", "MARA: HI\n// NOTE\rJOE: NO!\n"))
-      == CommandResult { stdout: brief("MARA", "HI", "26.799 wide, 17.866 high") + "\n{no}" }
+      == CommandResult {
+        stdout: block("MARA:\nHI", "26.799 wide, 17.866 high (too brief to taper)") + "\n{no}",
+      }
+
     expect run_script(page) == CommandResult { stdout: blocks.join("\n") }
   })
 }
@@ -466,24 +436,24 @@ test "a script's line may end in a carriage return alone" with scenarios {
 test "messages count LF, CRLF and a CR alone as one line each, in every input" with scenarios {
   ends = "\r\r\n\n\r"
   with_tool(() => {
-    expect run_script("A: OH{ends} *NO") == refusal(1, "line 5 of the script: {unclosed}")
+    expect run_script("A: OH{ends} *NO") == refusal(1, ["line 5 of the script: {unclosed}"])
     expect run_command(usual, input: "OH{ends}*NO")
-      == refusal(1, "line 5 of the speech: {unclosed}")
+      == refusal(1, ["line 5 of the speech: {unclosed}"])
     write_file("hand", "A 1 2{ends}A 1 2")
     expect run_command(usual, input: "A")
-      == refusal(1, "line 5 of the widths: this character is already listed")
+      == refusal(1, ["line 5 of the widths: this character is already listed"])
   })
 }
 
 const hash_digit =
-  "a line can't begin with # and then a digit (write a heading as # 1, or a label" + " as FAN #1)"
+  "a line can't begin with # and then a digit (write a heading as # 1, or a label as FAN #1)"
 
 test "a speaker called #1 FAN isn't printed as a heading" with scenarios {
   with_tool(() => {
     expect run_script("MARA: HI\n#1 FAN: YES!\n")
-      == refusal(1, "line 2 of the script: {hash_digit}")
+      == refusal(1, ["line 2 of the script: {hash_digit}"])
     expect run_script("MARA: HI\r\r\n#1 FAN: YES!\n")
-      == refusal(1, "line 3 of the script: {hash_digit}")
+      == refusal(1, ["line 3 of the script: {hash_digit}"])
   })
 }
 
@@ -492,8 +462,8 @@ test "elsewhere, # and // keep their meaning in headings, labels and dialogue" w
   blocks = [
     "#PAGE 1\n",
     "# 2: ROOF\n",
-    brief("FAN #1", "  WE\nARE #1!", "49.832 wide, 33.221 high"),
-    "ROBOT:\n   //\nALL CLEAR\n   //\n\nballoon: 52.868 wide, 35.245 high\n",
+    block("FAN #1:\n  WE\nARE #1!", "49.832 wide, 33.221 high (too brief to taper)"),
+    block("ROBOT:\n   //\nALL CLEAR\n   //", "52.868 wide, 35.245 high"),
   ]
   with_tool(() => {
     expect run_script(text) == CommandResult { stdout: blocks.join("\n") }
@@ -506,11 +476,11 @@ const indented_comment = "an indented // could be a comment or dialogue (remove 
 test "an indented comment is refused in a script, but not in the widths" with scenarios {
   with_tool(() => {
     expect run_script("MARA: HI\n  // CUT THIS\n")
-      == refusal(1, "line 2 of the script: {indented_comment}")
+      == refusal(1, ["line 2 of the script: {indented_comment}"])
 
     write_file("square", "  // My hand\nO 12\n\t// O: 6\n")
     expect run_command("--script -w square -l 12 -p 0 -r 4:3", input: "A: O")
-      == CommandResult { stdout: brief("A", "O", "20 wide, 15 high") }
+      == CommandResult { stdout: block("A:\nO", "20 wide, 15 high (too brief to taper)") }
   })
 }
 
@@ -518,7 +488,7 @@ test "each malformed line ends a speech, hides its own dialogue and is reported 
     with scenarios {
   text = "A: *OH\n //\n NO* é\nB:\n#1\n **\nC: OH\n// D:\n **\n é\nAT 1:00\n **\nE: z"
   with_tool(() => {
-    expect run_script(text) == refusals([
+    expect run_script(text) == refusal(1, [
       "line 1 of the script: {unclosed}",
       "line 2 of the script: {indented_comment}",
       "line 4 of the script: the speech has no words",
@@ -533,11 +503,11 @@ test "each malformed line ends a speech, hides its own dialogue and is reported 
 test "a script has to be readable, be UTF-8 and have a speech" with scenarios {
   with_tool(() => {
     expect run_command("--script {usual} x")
-      == refusal(2, `can't read the script: "x": no such file or folder`)
+      == refusal(2, [`can't read the script: "x": no such file or folder`])
     write_file("latin1", [0xe9, ':', 'A'])
-    expect run_command("--script {usual} latin1") == refusal(1, "the script must be UTF-8 text")
+    expect run_command("--script {usual} latin1") == refusal(1, ["the script must be UTF-8 text"])
     expect run_command("--script {usual}", input: "# PAGE 1\n")
-      == refusal(1, "the script has no speeches")
+      == refusal(1, ["the script has no speeches"])
   })
 }
 
@@ -566,9 +536,9 @@ test "a size that's already in whole steps stays as it is" with scenarios {
 test "a step is above 0 and at most 1000000, with up to three decimal places" with scenarios {
   with_tool(() => {
     expect run_command("{usual} --step {each("0", "-1", "1000000.001")}", input: "NO!\n")
-      == refusal(2, "--step: must be above 0 and at most 1000000 (see --help)")
+      == refusal(2, ["--step: must be above 0 and at most 1000000 (see --help)"])
     expect run_command("{usual} --step {each("0.0625", "half")}", input: "NO!\n")
-      == refusal(2, "--step has to be a number with at most 3 decimal places (see --help)")
+      == refusal(2, ["--step has to be a number with at most 3 decimal places (see --help)"])
     expect run_command("{usual} --step 0.001", input: "NO!\n") == run_command(usual, input: "NO!\n")
     expect run_command("{usual} --step 1000000", input: "NO!\n")
       == printed("NO!", "1000000 wide, 1000000 high (too brief to taper)")
@@ -582,11 +552,10 @@ test "a balloon that's rounded up past the size limit is too large" with scenari
     expect run_command("{options} --step 400000", input: "O")
       == printed("O", "800000 wide, 800000 high (too brief to taper)")
     expect run_command("{options} --step 600000", input: "O")
-      == refusal(1, "the balloon would be more than 1000000 units wide or high")
-    expect run_command("--script {options} --step 600000", input: "A: O") == refusal(
-      1,
+      == refusal(1, ["the balloon would be more than 1000000 units wide or high"])
+    expect run_command("--script {options} --step 600000", input: "A: O") == refusal(1, [
       "line 1 of the script: no ratio fits: 1:1 is over the limit of 1000000 units wide or high",
-    )
+    ])
   })
 }
 
@@ -623,11 +592,11 @@ test "it's the rounded balloon that has to fit the room" with scenarios {
       == printed("JOE:\nUNBELIEVABLE!", "78 wide, 26 high (too brief to taper)")
     expect run_command(options, input: "JOE [3:2, 3:1, max 77.9x47]: UNBELIEVABLE!")
       == printed("JOE:\nUNBELIEVABLE!", "70 wide, 47 high (too brief to taper)")
-    expect run_command(options, input: "JOE [3:2, 3:1, max 77.9x46.9]: UNBELIEVABLE!") == refusal(
-      1,
-      "line 1 of the script: no ratio fits in 77.9x46.9: 3:2 needs 70 wide, 47 high;"
-        + " 3:1 needs 78 wide, 26 high",
-    )
+    expect run_command(options, input: "JOE [3:2, 3:1, max 77.9x46.9]: UNBELIEVABLE!")
+      == refusal(1, [
+        "line 1 of the script: no ratio fits in 77.9x46.9: 3:2 needs 70 wide, 47 high;"
+          + " 3:1 needs 78 wide, 26 high",
+      ])
   })
 }
 
@@ -682,7 +651,7 @@ test "a missing space and a missing face are listed where they first appear" wit
   with_tool(() => {
     write_file("hand", "H 5.6\nO 5.9 7\n")
     expect run_command(usual, input: "OH *OH* NO\n")
-      == refusal(1, "no width was given for space (regular), H (emphasized), N (regular)")
+      == refusal(1, ["no width was given for space (regular), H (emphasized), N (regular)"])
   })
 }
 
@@ -690,15 +659,15 @@ test "a character can't be listed again by its code" with scenarios {
   with_tool(() => {
     write_file("hand", "A 5.6\r\rU+0041 6\r")
     expect run_command(usual, input: "A\n")
-      == refusal(1, "line 3 of the widths: this character is already listed")
+      == refusal(1, ["line 3 of the widths: this character is already listed"])
   })
 }
 
 test "each speech of a script has its own room for its rounded balloon" with scenarios {
   text = "JOE [3:2, 3:1, max 78x47]: UNBELIEVABLE!\nJOE [3:2, 3:1, max 77.9x47]: UNBELIEVABLE!\n"
   blocks = [
-    brief("JOE", "UNBELIEVABLE!", "78 wide, 26 high"),
-    brief("JOE", "UNBELIEVABLE!", "70 wide, 47 high"),
+    block("JOE:\nUNBELIEVABLE!", "78 wide, 26 high (too brief to taper)"),
+    block("JOE:\nUNBELIEVABLE!", "70 wide, 47 high (too brief to taper)"),
   ]
   with_tool(() => {
     expect run_command("--script {usual} --step 1", input: text)
@@ -707,7 +676,10 @@ test "each speech of a script has its own room for its rounded balloon" with sce
 }
 
 test "#BLESSED is a heading, [1,5] is two ratios and an indented label is dialogue" with scenarios {
-  blocks = ["#BLESSED\n", brief("MARA", "HE SAID JOE: NO!", "103.685 wide, 20.737 high")]
+  blocks = [
+    "#BLESSED\n",
+    block("MARA:\nHE SAID JOE: NO!", "103.685 wide, 20.737 high (too brief to taper)"),
+  ]
   with_tool(() => {
     expect run_script("#BLESSED\nMARA [1,5]: HE SAID\n  JOE: NO!\n")
       == CommandResult { stdout: blocks.join("\n") }
@@ -716,7 +688,7 @@ test "#BLESSED is a heading, [1,5] is two ratios and an indented label is dialog
 
 test "a script whose only speech is commented out has none" with scenarios {
   with_tool(() => {
-    expect run_script("# PAGE 1\n// JOE: NO!\n") == refusal(1, "the script has no speeches")
+    expect run_script("# PAGE 1\n// JOE: NO!\n") == refusal(1, ["the script has no speeches"])
   })
 }
 
@@ -798,13 +770,6 @@ fn run_job(job: Job, edit rng: random.Rng) -> CommandResult {
   run_command("speech -w drawn {job.options()}")
 }
 
-// The last number in the output, in thousandths.
-fn printed_height(stdout: Str) -> Int {
-  numbers = stdout.words().filter_map(word => word.to_float())
-  height = numbers.last() else panic("no size was printed")
-  (height * 1000.0).round().to_int() else panic("it's a length")
-}
-
 test "a drawn job prints exactly what the model does" (seed: u64) with scenarios {
   var rng = random.new(seed)
   with_tool(
@@ -812,7 +777,7 @@ test "a drawn job prints exactly what the model does" (seed: u64) with scenarios
       job = jobs.draw(edit rng)
       result = run_job(job, edit rng)
       expect result.exit_code == 0 and result.stderr == ""
-      expect job.output(printed_height(result.stdout)) == result.stdout
+      expect job.output(printed_size(result.stdout).height) == result.stdout
     }
   )
 }
@@ -821,7 +786,7 @@ test "with a step, a drawn job prints exactly what the model does" (seed: u64) w
   var rng = random.new(seed)
   with_tool(() => {
     var job = jobs.draw(edit rng)
-    height = printed_height(run_job(job, edit rng).stdout)
+    height = printed_size(run_job(job, edit rng).stdout).height
     job.add_step(height, edit rng)
     result = run_job(job, edit rng)
     expect result.exit_code == 0 and result.stderr == ""
@@ -837,9 +802,9 @@ test "a drawn job is refused with just the widths that it lacks" (seed: u64) wit
       job.lose_widths(edit rng)
       result = run_job(job, edit rng)
       if job.missing().is_empty() {
-        expect job.output(printed_height(result.stdout)) == result.stdout
+        expect job.output(printed_size(result.stdout).height) == result.stdout
       } else {
-        expect result == refusal(1, "no width was given for {job.missing().join(", ")}")
+        expect result == refusal(1, ["no width was given for {job.missing().join(", ")}"])
       }
     }
   )
