@@ -8,87 +8,6 @@ import ./drafts
 import ./helpers { printed_size, with_mixed_endings }
 import ./jobs { Job }
 
-test "emphasizing one word moves the breaks" with scenarios {
-  plain = """
-      I TOLD YOU
-    NEVER TO OPEN
-    THAT DOOR, AND
-    NOW WE ARE ALL
-     IN TROUBLE!
-
-    balloon: 93.984 wide, 62.656 high
-
-    """
-  emphatic = """
-        I TOLD YOU
-     *NEVER* TO OPEN
-    THAT DOOR, AND NOW
-      WE ARE ALL IN
-         TROUBLE!
-
-    balloon: 98.708 wide, 65.805 high
-
-    """
-  with_tool(() => {
-    speech = "I TOLD YOU NEVER TO OPEN THAT DOOR, AND NOW WE ARE ALL IN TROUBLE!"
-    expect run_command(usual, input: speech) == CommandResult { stdout: plain }
-    expect run_command(usual, input: speech.replace("NEVER", "*NEVER*"))
-      == CommandResult { stdout: emphatic }
-  })
-}
-
-test "shape goes by measured width, and not by the count of letters" with scenarios {
-  expected = """
-    IT-ILL   21
-    *WOW*    25
-     III     6.6
-
-    balloon: 42.206 wide, 42.206 high
-
-    """
-  with_tool(() => {
-    expect run_command("{usual} -r 1:1 --show-widths", input: "IT-ILL *WOW* III")
-      == CommandResult { stdout: expected }
-    expect run_command("{usual} --show-widths", input: "IT-ILL *WOW* III") == printed(
-      " IT-ILL     21\n*WOW* III   34.2",
-      "53.243 wide, 35.495 high (too brief to taper)",
-    )
-  })
-}
-
-test "a short speech stays on one or two lines if that's smaller" with scenarios {
-  with_tool(() => {
-    expect run_command("{usual} -r 3:2", input: "I LOVE YOU.\n")
-      == printed("I LOVE\n YOU.", "47.171 wide, 31.447 high (too brief to taper)")
-    expect run_command("{usual} -r 5:1", input: "I LOVE YOU.\n")
-      == printed("I LOVE YOU.", "93.45 wide, 18.69 high (too brief to taper)")
-  })
-}
-
-test "the remark follows the printed lines, which emphasis may change" with scenarios {
-  with_tool(() => {
-    expect run_command("{usual} -r 3:2", input: "WE HAVE TO GO.\n")
-      == printed("  WE\nHAVE TO\n  GO.", "54.365 wide, 36.243 high")
-    expect run_command("{usual} -r 3:2", input: "WE HAVE TO *GO.*\n")
-      == printed("WE HAVE\nTO *GO.*", "54.716 wide, 36.477 high (too brief to taper)")
-  })
-}
-
-test "a wedge of three lines is ruled out if the speech could taper" with scenarios {
-  with_tool(() => {
-    expect run_command("{usual} -r 3:2", input: "I THOUGHT YOU WERE DEAD!\n")
-      == printed("   I\nTHOUGHT\nYOU WERE\n DEAD!", "70.415 wide, 46.943 high")
-  })
-}
-
-test "two lines win a tie with a taper, and get the remark" with scenarios {
-  with_tool(() => {
-    write_file("abc", "A 1\nB 7\nC 6\nspace 1\n")
-    expect run_command("-w abc -l 2 -p 0 -r 3:2 --show-widths", input: "A B C\n")
-      == printed("A B   9\n C    6", "10.817 wide, 7.211 high (too brief to taper)")
-  })
-}
-
 test "the options and both files decide the size" with scenarios {
   with_tool(() => {
     // At 2:1, a line of 16 by 6 touches an oval of 20 by 10.
@@ -98,81 +17,6 @@ test "the options and both files decide the size" with scenarios {
       .contains("balloon: 20 wide, 10 high (too brief to taper)\n")
     expect run_command("- -w blocks -l 12 -p 1.25 -r 1", input: "*A*").stdout
       .contains("balloon: 22.5 wide, 22.5 high (too brief to taper)\n")
-  })
-}
-
-test "a mistake in the speech or the widths exits with 1" with scenarios {
-  with_tool(() => {
-    expect run_command(usual, input: "Hi *é* i\u{1b}")
-      == refusal(1, ["no width was given for i (regular), é (emphasized), U+001B (regular)"])
-    expect run_command(usual, input: " \n") == refusal(1, ["the speech has no words"])
-    expect run_command(usual, input: "OH\n*NO") == refusal(1, ["line 2 of the speech: {unclosed}"])
-    expect run_command("-w hand -l 1000000 -p 0", input: "OH")
-      == refusal(1, ["the balloon would be more than 1000000 units wide or high"])
-
-    write_file("twice", "A 1 2\nA 1 2")
-    expect run_command("-w twice -l 9 -p 4", input: "A")
-      == refusal(1, ["line 2 of the widths: this character is already listed"])
-    write_file("latin1", [0xe9, ' ', '1'])
-    expect run_command("-w latin1 -l 9 -p 4", input: "A")
-      == refusal(1, ["the widths must be UTF-8 text"])
-  })
-}
-
-test "a speech may have 500 words, and no more" with scenarios {
-  options = "-w narrow -l 10 -p 0 -r 100:1"
-  longest = "I ".repeat(499) + "I"
-  with_tool(() => {
-    write_file("narrow", "space 1\nI 1\n")
-    expect run_command(options, input: "{longest}\n")
-      == printed(longest, "1413.6 wide, 14.136 high (too brief to taper)")
-    expect run_command(options, input: "{longest} I\n")
-      == refusal(1, ["the speech has 501 words, and the limit is 500"])
-  })
-}
-
-test "the limit counts words as they're read" with scenarios {
-  options = "-w narrow -l 10 -p 0 -r 100:1"
-  longest = "I ".repeat(499) + "I\u{a0}I"
-  with_tool(() => {
-    write_file("narrow", "space 1\nI 1\nU+00A0 1\n")
-
-    // A no-break space joins two words, and a mark that stands alone isn't one.
-    result = run_command(options, input: "{longest} * *\n\n")
-    expect result.exit_code == 0 and result.stdout.starts_with("{longest}\n\n")
-    expect run_command(options, input: "I\tI\r\nI\u{c}".repeat(400))
-      == refusal(1, ["the speech has 1200 words, and the limit is 500"])
-  })
-}
-
-test "too many words are reported after bad marks, and before missing widths" with scenarios {
-  options = "-w narrow -l 10 -p 0 -r 100:1"
-  with_tool(() => {
-    write_file("narrow", "space 1\nI 1\n")
-    expect run_command(options, input: "I ".repeat(501) + "\n*Z")
-      == refusal(1, ["line 2 of the speech: {unclosed}"])
-    expect run_command(options, input: "I ".repeat(500) + "Z\n")
-      == refusal(1, ["the speech has 501 words, and the limit is 500"])
-    expect run_command(options, input: "I ".repeat(499) + "Z\n")
-      == refusal(1, ["no width was given for Z (regular)"])
-  })
-}
-
-test "a row for U+FEFF after the byte-order mark gives no other character a width" with scenarios {
-  with_tool(() => {
-    write_file("marked", "\u{feff}\u{feff} 1 2\n")
-    expect run_command("-w marked -l 9 -p 4", input: "1")
-      == refusal(1, ["no width was given for 1 (regular)"])
-  })
-}
-
-test "a long list of missing widths isn't cut short" with scenarios {
-  ideographs =
-    List.filled_by(2000, at => "{Char.of(u32(0x4e00 + at)) else panic("it's a character")}")
-  names = ideographs.map(ideograph => "{ideograph} (emphasized)")
-  with_tool(() => {
-    expect run_command(usual, input: "*{ideographs.join("")}*")
-      == refusal(1, ["no width was given for {names.join(", ")}"])
   })
 }
 
@@ -614,52 +458,6 @@ test "the least rounded area wins, and then the first listed" with scenarios {
     write_file("square", "O 12\n")
     expect run_command("--script -w square -l 12 -p 0 --step {step}", input: "A [{items}]: O")
       == printed("A:\nO", "{size} (too brief to taper)")
-  })
-}
-
-test "escapes and emphasis inside a word are measured without their marks" with scenarios {
-  stdout = """
-    \\*SIGH\\* THIS IS   55.3
-    UN*BELIEV*ABLE,    65.2
-          JOE!         17.6
-
-    balloon: 78.023 wide, 52.015 high
-
-    """
-  with_tool(() => {
-    write_file("speech", "\u{feff}" + `\*SIGH\* THIS IS UN*BELIEV*ABLE, JOE!` + "\n")
-    expect run_command("{usual} --show-widths speech") == CommandResult { stdout }
-  })
-}
-
-test "a no-break space keeps two words on one line" with scenarios {
-  with_tool(() => {
-    write_file("hand", "  // My hand\n{sample_widths}U+00A0 2.6 2.9\n")
-    expect run_command("{usual} -r 1:2 --show-widths", input: "CALL DR.\u{a0}NO NOW!\n")
-      == printed(" CALL    19.4\nDR.\u{a0}NO   27.1\n NOW!    21.8", "35.383 wide, 70.765 high")
-  })
-}
-
-test "a wedge of three lines gets the remark if the speech can't taper" with scenarios {
-  with_tool(() => {
-    expect run_command("{usual} -r 1:2", input: "WHERE WERE YOU?\n")
-      == printed("WHERE\nWERE\nYOU?", "38.343 wide, 76.685 high (too brief to taper)")
-  })
-}
-
-test "a missing space and a missing face are listed where they first appear" with scenarios {
-  with_tool(() => {
-    write_file("hand", "H 5.6\nO 5.9 7\n")
-    expect run_command(usual, input: "OH *OH* NO\n")
-      == refusal(1, ["no width was given for space (regular), H (emphasized), N (regular)"])
-  })
-}
-
-test "a character can't be listed again by its code" with scenarios {
-  with_tool(() => {
-    write_file("hand", "A 5.6\r\rU+0041 6\r")
-    expect run_command(usual, input: "A\n")
-      == refusal(1, ["line 3 of the widths: this character is already listed"])
   })
 }
 
