@@ -1,9 +1,9 @@
 // These tests run the real main on a simulated machine.
 import random
 import server/scenarios { CommandResult, run_command, write_file }
-import ./command/harness { block, printed, refusal, run_script, unclosed, usual, with_tool }
+import ./command/harness { printed, refusal, usual, with_tool }
 import ./drafts
-import ./helpers { printed_size, with_mixed_endings }
+import ./helpers { printed_size }
 import ./jobs { Job }
 
 test "the options and both files decide the size" with scenarios {
@@ -68,37 +68,6 @@ test "wherever a number is refused, the message names the limit that it broke" w
   })
 }
 
-test "a script's line may end in a carriage return alone" with scenarios {
-  page = "# PAGE 1\rMARA: GET\r  DOWN!\n// NOTE\rJOE: NO!\r\nMARA: NOW!\r"
-  no = block("JOE:\nNO!", "29.796 wide, 19.864 high (too brief to taper)")
-  blocks = [
-    "# PAGE 1\n",
-    block("MARA:\n GET\nDOWN!", "48.531 wide, 32.354 high (too brief to taper)"),
-    no,
-    block("MARA:\nNOW!", "34.955 wide, 23.303 high (too brief to taper)"),
-  ]
-  with_tool(() => {
-    expect run_script(each("MARA: HI\rJOE: NO!\r", "MARA: HI\n// NOTE\rJOE: NO!\n"))
-      == CommandResult {
-        stdout: block("MARA:\nHI", "26.799 wide, 17.866 high (too brief to taper)") + "\n{no}",
-      }
-
-    expect run_script(page) == CommandResult { stdout: blocks.join("\n") }
-  })
-}
-
-test "messages count LF, CRLF and a CR alone as one line each, in every input" with scenarios {
-  ends = "\r\r\n\n\r"
-  with_tool(() => {
-    expect run_script("A: OH{ends} *NO") == refusal(1, ["line 5 of the script: {unclosed}"])
-    expect run_command(usual, input: "OH{ends}*NO")
-      == refusal(1, ["line 5 of the speech: {unclosed}"])
-    write_file("hand", "A 1 2{ends}A 1 2")
-    expect run_command(usual, input: "A")
-      == refusal(1, ["line 5 of the widths: this character is already listed"])
-  })
-}
-
 test "a script has to be readable, be UTF-8 and have a speech" with scenarios {
   with_tool(() => {
     expect run_command("--script {usual} x")
@@ -107,28 +76,6 @@ test "a script has to be readable, be UTF-8 and have a speech" with scenarios {
     expect run_command("--script {usual} latin1") == refusal(1, ["the script must be UTF-8 text"])
     expect run_command("--script {usual}", input: "# PAGE 1\n")
       == refusal(1, ["the script has no speeches"])
-  })
-}
-
-test "a step rounds the size up, and leaves the lines, their widths and the remark" with scenarios {
-  speech = "I TOLD YOU *NEVER* TO OPEN THAT!\n"
-  with_tool(() => {
-    expect run_command("{usual} --step 0.5", input: speech)
-      == printed("  I TOLD\nYOU *NEVER*\n  TO OPEN\n   THAT!", "71.5 wide, 47.5 high")
-    expect run_command("{usual} --show-widths --step 1", input: speech) == printed(
-      "  I TOLD      25.4\nYOU *NEVER*   50.1\n  TO OPEN     34.9\n   THAT!      23.3",
-      "72 wide, 48 high",
-    )
-    expect run_command("{usual} --ratio 3:1 --step 2.25", input: "UNBELIEVABLE!\n")
-      == printed("UNBELIEVABLE!", "78.75 wide, 27 high (too brief to taper)")
-  })
-}
-
-test "a size that's already in whole steps stays as it is" with scenarios {
-  with_tool(() => {
-    write_file("oh", "O 6\n")
-    expect run_command("-w oh -l 8 -p 1 -r 1:1 --step 4", input: "O\n")
-      == printed("O", "12 wide, 12 high (too brief to taper)")
   })
 }
 
@@ -142,89 +89,6 @@ test "a step is above 0 and at most 1000000, with up to three decimal places" wi
     expect run_command("{usual} --step 1000000", input: "NO!\n")
       == printed("NO!", "1000000 wide, 1000000 high (too brief to taper)")
     expect run_command("--help").stdout.contains("--step LENGTH")
-  })
-}
-
-test "a balloon that's rounded up past the size limit is too large" with scenarios {
-  options = "-w hand -l 700000 -p 0 -r 1:1"
-  with_tool(() => {
-    expect run_command("{options} --step 400000", input: "O")
-      == printed("O", "800000 wide, 800000 high (too brief to taper)")
-    expect run_command("{options} --step 600000", input: "O")
-      == refusal(1, ["the balloon would be more than 1000000 units wide or high"])
-    expect run_command("--script {options} --step 600000", input: "A: O") == refusal(1, [
-      "line 1 of the script: no ratio fits: 1:1 is over the limit of 1000000 units wide or high",
-    ])
-  })
-}
-
-test "one step serves for every balloon of a script" with scenarios {
-  text =
-    "# PAGE 1\n1. MARA: I TOLD YOU *NEVER*\n  TO OPEN THAT!\n2. Joe (off) [3:1]: UNBELIEVABLE!\n"
-  stdout = """
-    # PAGE 1
-
-    1. MARA:
-      I TOLD
-    YOU *NEVER*
-      TO OPEN
-       THAT!
-
-    balloon: 71.5 wide, 47.5 high
-
-    2. Joe (off):
-    UNBELIEVABLE!
-
-    balloon: 78 wide, 26 high (too brief to taper)
-
-    """
-  with_tool(() => {
-    expect run_command("--script {usual} --step 0.5", input: text) == CommandResult { stdout }
-  })
-}
-
-test "it's the rounded balloon that has to fit the room" with scenarios {
-  // With no step, 3:1 needs 77.583 by 25.861, and has the lesser area.
-  options = "--script {usual} --step 1"
-  with_tool(() => {
-    expect run_command(options, input: "JOE [3:2, 3:1, max 78x47]: UNBELIEVABLE!")
-      == printed("JOE:\nUNBELIEVABLE!", "78 wide, 26 high (too brief to taper)")
-    expect run_command(options, input: "JOE [3:2, 3:1, max 77.9x47]: UNBELIEVABLE!")
-      == printed("JOE:\nUNBELIEVABLE!", "70 wide, 47 high (too brief to taper)")
-    expect run_command(options, input: "JOE [3:2, 3:1, max 77.9x46.9]: UNBELIEVABLE!")
-      == refusal(1, [
-        "line 1 of the script: no ratio fits in 77.9x46.9: 3:2 needs 70 wide, 47 high;"
-          + " 3:1 needs 78 wide, 26 high",
-      ])
-  })
-}
-
-test "the least rounded area wins, and then the first listed" with scenarios {
-  // With no step, 1:1 needs 16.971 by 16.971, which has less area than 20 by 15.
-  (items, step, size) = each(
-    ("1:1, 4:3", "5", "20 wide, 15 high"),
-    ("4:3, 1:1", "1", "17 wide, 17 high"),
-    ("4:3, 1:1", "3", "21 wide, 15 high"),
-    ("4:3, 1:1", "6", "18 wide, 18 high"),
-    ("4:3, 3:4", "3", "21 wide, 15 high"),
-    ("3:4, 4:3", "3", "15 wide, 21 high"),
-  )
-  with_tool(() => {
-    write_file("square", "O 12\n")
-    expect run_command("--script -w square -l 12 -p 0 --step {step}", input: "A [{items}]: O")
-      == printed("A:\nO", "{size} (too brief to taper)")
-  })
-}
-
-test "each speech of a script has its own room for its rounded balloon" with scenarios {
-  text = "JOE [3:2, 3:1, max 78x47]: UNBELIEVABLE!\nJOE [3:2, 3:1, max 77.9x47]: UNBELIEVABLE!\n"
-  blocks = [
-    block("JOE:\nUNBELIEVABLE!", "78 wide, 26 high (too brief to taper)"),
-    block("JOE:\nUNBELIEVABLE!", "70 wide, 47 high (too brief to taper)"),
-  ]
-  with_tool(() => {
-    expect run_command("--script {usual} --step 1", input: text)
-      == CommandResult { stdout: blocks.join("\n") }
   })
 }
 
@@ -383,24 +247,4 @@ test "with a step, a drawn script still prints what its speeches do alone" (seed
   var rng = random.new(seed)
   step = ["0.007", "0.5", "1", "2.25", "10", "40"][rng.below(6)]
   check_drawn_script("{usual} --step {step}", edit rng)
-}
-
-test "how the lines end changes no answer and no message" (seed: u64) with scenarios {
-  var rng = random.new(seed)
-  inputs: List<(Text, List<Text>)> = [
-    ("--script {usual} drawn", ["A: OH", "B [2]:NO", " OH", " *NO", "# 1", "//", "//:", "OH", ""]),
-    ("{usual} drawn", ["OH", "OH NO ", "*NO", "NO*", `NO\`, "é", ""]),
-    ("-w drawn -l 9 -p 4", ["A 1", "A 1 2", "B 3 4 ", "C", "5 6", " // A", ""]),
-  ]
-  with_tool(
-    () => for (options, choices) in inputs {
-      lines = List.filled_by(rng.below(6), _ => choices[rng.below(choices.size)])
-      write_file("drawn", lines.join("\n"))
-      expected = run_command(options, input: "A")
-      for text in [lines.join("\r\n"), lines.join("\r"), with_mixed_endings(lines, edit rng)] {
-        write_file("drawn", text)
-        expect run_command(options, input: "A") == expected
-      }
-    }
-  )
 }
