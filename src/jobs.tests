@@ -28,7 +28,6 @@ pub type Job {
   widths: Map<Letter, Int>,
   style: Style,
   shows_widths: Bool,
-  step: Int? = none,
 }
 
 // A job of up to 40 words, whose widths are all given.
@@ -42,22 +41,22 @@ pub fn draw(edit rng: Rng) -> Job {
     })
   })
 
-  // Lengths in whole units make for ties.
-  step = [1, 100, 1000][rng.below(3)]
+  // Every length is a multiple of the grain. A coarse one makes for ties.
+  grain = [1, 100, 1000][rng.below(3)]
   var widths = Map<Letter, Int>()
   for character in Character.all {
     for face in [false, true] {
       least = if character == :accent { 0 } else { 2000 }
-      widths[Letter { character, is_bold: face }] = least + step * rng.below(7000 / step)
+      widths[Letter { character, is_bold: face }] = least + grain * rng.below(7000 / grain)
     }
   }
 
   style = Style {
-    line_height: 4000 + step * rng.below(10_000 / step),
-    padding: step * rng.below(6000 / step),
+    line_height: 4000 + grain * rng.below(10_000 / grain),
+    padding: grain * rng.below(6000 / grain),
     ratio: Ratio {
-      across: 1000 + step * rng.below(5000 / step),
-      down: 1000 + step * rng.below(2000 / step),
+      across: 1000 + grain * rng.below(5000 / grain),
+      down: 1000 + grain * rng.below(2000 / grain),
     },
   }
 
@@ -78,12 +77,13 @@ pub fn Job.lose_widths(edit self, edit rng: Rng) {
 // Asks for a step: a fine or a coarse one, or one that divides this height, or just fails to.
 pub fn Job.add_step(edit self, height: Int, edit rng: Rng) {
   steps = [1 + rng.below(1000), 500 * (1 + rng.below(100)), height.gcd(360), height - 1, height]
-  @step = steps[rng.below(steps.size)]
+  @style.step = steps[rng.below(steps.size)]
 }
 
-pub fn Job.options(self) -> Text {
+// The default step of a thousandth may be given or left out.
+pub fn Job.options(self, edit rng: Rng) -> Text {
   ratio = "{decimal(@style.ratio.across)}:{decimal(@style.ratio.down)}"
-  step = @step.map(length => " --step {decimal(length)}") else ""
+  step = if @style.step == 1 and rng.below(4) > 0 { "" } else { " --step {decimal(@style.step)}" }
   flag = if @shows_widths { " --show-widths" } else { "" }
   "-l {decimal(@style.line_height)} -p {decimal(@style.padding)} -r {ratio}{step}{flag}"
 }
@@ -169,7 +169,7 @@ pub fn Job.output(self, height: Int) -> Text? {
 }
 
 fn Job.size_of(self, need: Int) -> Text {
-  step = @step else return decimal(need)
+  step = @style.step
   decimal(if need % step == 0 { need } else { need - need % step + step })
 }
 

@@ -10,12 +10,11 @@ import ./harness { refusal, usual, with_tool }
 fn run_job(job: Job, edit rng: random.Rng) -> CommandResult {
   write_file("drawn", job.widths_file(edit rng))
   speech = job.speech_file(edit rng)
-  if rng.below(2) == 0 {
-    return run_command("-w drawn {job.options()}", input: speech)
-  }
+  options = job.options(edit rng)
+  if rng.below(2) == 0 { return run_command("-w drawn {options}", input: speech) }
 
   write_file("speech", speech)
-  run_command("speech -w drawn {job.options()}")
+  run_command("speech -w drawn {options}")
 }
 
 test "a drawn job prints exactly what the model does" (seed: u64) with scenarios {
