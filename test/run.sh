@@ -1,6 +1,7 @@
 #!/bin/sh
-# Runs the built program, $PROGRAM, on a pipe, on the longest speech and on a whole script.
+# Runs the built program, $PROGRAM, on a pipe, on the longest speech and on overlong ones.
 set -eu
+. "$(dirname "$0")/words.sh"
 
 printf 'space 2.6 2.9\nI 2.2 2.8\nA 5.6 6.7\nW 7.6 9\n' > widths
 
@@ -37,20 +38,15 @@ head -c 73000000 /dev/zero | tr '\0' A | "$PROGRAM" -w widest -l 6 -p 0 > out 2>
 [ ! -s out ]
 grep -qF 'the balloon would be more than 1000000 units' err
 
-awk 'BEGIN {
-  split("I A AW WAI IAWA WAIWA AAWIIW WWAIAIA", words, " ")
-  for (count = 0; count < 200000; count++) {
-    seed = (seed * 75 + 74) % 65537
-    print words[seed % 8 + 1]
-  }
-}' > script
+# A speech that's far too long is refused with its count, and its first 500 words are lettered.
+words 200000 > overlong
 code=0
-"$PROGRAM" script -w widths -l 9 -p 4 > out 2> err || code=$?
+"$PROGRAM" overlong -w widths -l 9 -p 4 > out 2> err || code=$?
 [ "$code" = 1 ]
 [ ! -s out ]
 grep -qF 'the speech has 200000 words, and the limit is 500' err
 
-head -n 500 script > long
-"$PROGRAM" long -w widths -l 9 -p 4 > out
-sed '/^$/,$d' out | tr -s ' ' '\n' | sed '/^$/d' | diff long -
+head -n 500 overlong > longest
+"$PROGRAM" longest -w widths -l 9 -p 4 > out
+sed '/^$/,$d' out | tr -s ' ' '\n' | sed '/^$/d' | diff longest -
 tail -n 1 out | grep -q '^balloon: [0-9.]* wide, [0-9.]* high$'

@@ -2,19 +2,15 @@
 # Runs the built program, $PROGRAM, on speeches whose balloon is decided by their shape. Such a
 # balloon has room to spare, so there are a great many ways to break the lines.
 set -eu
+. "$(dirname "$0")/words.sh"
 
 printf 'space 2.6\nI 2.2\nA 5.6\nW 7.6\n' > widths
 
 # Fits 160 words, with a scream of 80 letters as word number $1. The other arguments are options.
 fit() {
-  awk -v scream="$1" 'BEGIN {
-    split("I A AW WAI IAWA WAIWA AAWIIW WWAIAIA", words, " ")
-    for (count = 1; count <= 160; count++) {
-      seed = (seed * 75 + 74) % 65537
-      word = words[seed % 8 + 1]
-      while (count == scream && length(word) < 80) word = word "A"
-      print word
-    }
+  words 160 | awk -v scream="$1" '{
+    while (NR == scream && length($0) < 80) $0 = $0 "A"
+    print
   }' > speech
   echo "scream at word $*"
   shift

@@ -1,6 +1,7 @@
 #!/bin/sh
 # Runs the built program, $PROGRAM, on long scripts.
 set -eu
+. "$(dirname "$0")/words.sh"
 
 printf 'space 2.6\nI 2.2\nA 5.6\nW 7.6\n' > widths
 
@@ -17,13 +18,13 @@ refuse() {
 }
 
 # 2,000 speeches of up to 30 words, and every 500th of 500 words, at three ratios each.
+words 40000 > supply
 awk 'BEGIN {
-  split("I A AW WAI IAWA WAIWA AAWIIW WWAIAIA", words, " ")
   for (speech = 1; speech <= 2000; speech++) {
     print speech " [1:1, 3:2, 3:1, max 900x900]:"
     for (count = speech % 500 ? speech % 30 + 1 : 500; count > 0; count--) {
-      seed = (seed * 75 + 74) % 65537
-      print " " words[seed % 8 + 1]
+      if ((getline word < "supply") != 1) exit 1
+      print " " word
     }
   }
 }' > script
