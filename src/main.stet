@@ -1,15 +1,15 @@
 // The command: reads the options, the widths and a speech or a script, and prints the fitted lines.
 import cli
 import io
-import system
-import ./choosing { Attempt }
 import ./comic { is_comic }
 import ./dialogue
 import ./endings
+import ./failure { Failure }
 import ./font { Font }
 import ./lengths { Units }
 import ./lettering { is_lettering }
 import ./measuring
+import ./messages
 import ./oval { Ratio, Style }
 import ./proofreading
 import ./script
@@ -39,9 +39,6 @@ Options is cli.Cli {
 type PositiveUnits = Units where 0 < it <= 1_000_000, "must be above 0 and at most 1000000"
 type Padding = Units where 0 <= it <= 1_000_000, "must be from 0 to 1000000"
 
-// Why a run printed no balloon.
-type Failure = bad_input(Text) | bad_script(List<Text>) | unreadable(Text) | output_lost(Text)
-
 fn main() -> u8 {
   // Apart from --help, all that's printed comes from one call of `run`.
   claim never uses Stdout except [run, cli.read, cli.report]
@@ -49,23 +46,9 @@ fn main() -> u8 {
   claim if result == 0 { run returned _ or cli.read failed _ }
 
   options = cli.read<Options>("balloon") catch e { return cli.report(e) }
-  run(options) catch failure {
-    return match failure {
-      :bad_input(message) => complain(1, message)
-      :bad_script(messages) => {
-        for message in messages { _ = complain(1, message) }
-        1
-      }
-      :unreadable(message) => complain(2, message)
-      :output_lost(message) => complain(3, message)
-    }
-  }
+  run(options) catch e { return e.report() }
 
   0
-}
-
-fn complain(exit_code: u8, message: Str) -> u8 {
-  io.report(exit_code, "balloon: {system.unquoted_line(message)}")
 }
 
 fn run(options: Options) {
@@ -102,10 +85,10 @@ fn run(options: Options) {
     }
   }
 
-  claim if fails :bad_input(_) | :bad_script(_) | :unreadable(_) { io.printed() == "" }
+  claim if fails :bad_input(_) | :unreadable(_) { io.printed() == "" }
 
   // A speech or a script that was read and lettered is printed, unless that itself fails.
-  claim if fails :bad_input(_) | :bad_script(_) | :unreadable(_) {
+  claim if fails :bad_input(_) | :unreadable(_) {
     read_font failed _
       or if options.script {
         read_script failed _ or comic.letter failed _
@@ -136,27 +119,27 @@ fn run(options: Options) {
 fn letter_speech(speech: Str, hand: Font, style: Style, show_widths: Bool) -> Text {
   lettering.letter(speech, hand, style, show_widths) catch e {
     fail Failure.bad_input(match e {
-      dialogue.BadMarkup(bad) => "line {bad.line_number} of the speech: {bad.mistake.message}"
-      lettering.TooManyWords(excess) => too_many_words(excess.count)
-      measuring.MissingWidths(missing) => no_widths(missing.glyphs)
-      lettering.Refusal(refusal) => refusal.message
+      dialogue.BadMarkup(bad) => [messages.bad_markup(bad)]
+      lettering.TooManyWords(excess) => [messages.too_many_words(excess.count)]
+      measuring.MissingWidths(missing) => [messages.no_widths(missing.glyphs)]
+      lettering.Refusal(refusal) => [refusal.message]
     })
   }
 }
 
 fn letter_script(text: Str, hand: Font, style: Style, show_widths: Bool) -> Text {
   comic.letter(text, hand, style, show_widths) catch e {
-    fail Failure.bad_script(match e {
-      proofreading.Mistakes(mistakes) => messages_for(mistakes)
-      comic.NoSpeeches(_) => ["the script has no speeches"]
-      comic.Misfits(misfits) => misfits.speeches.map(misfit => no_fit(misfit))
+    fail Failure.bad_input(match e {
+      proofreading.Mistakes(mistakes) => messages.bad_script(mistakes)
+      comic.NoSpeeches(_) => [messages.no_speeches]
+      comic.Misfits(misfits) => misfits.speeches.map(misfit => messages.no_fit(misfit))
     })
   }
 }
 
 fn read_font(path: Path) -> Font {
   font.parse(read_text(path, "the widths")) catch font.BadLine(bad) {
-    fail Failure.bad_input("line {bad.line_number} of the widths: {bad.mistake.message}")
+    fail Failure.bad_input([messages.bad_widths(bad)])
   }
 }
 
@@ -174,51 +157,6 @@ fn read_text(path: Path?, what: Str) -> Text {
     fail Failure.unreadable("can't read {what}: {e}")
   }
 
-  text = bytes.utf8() else fail Failure.bad_input("{what} must be UTF-8 text")
+  text = bytes.utf8() else fail Failure.bad_input(["{what} must be UTF-8 text"])
   endings.to_line_feeds(text.trim_prefix("\u{feff}"))
-}
-
-fn too_many_words(count: Int) -> Text {
-  "the speech has {count} words, and the limit is {lettering.max_words}"
-}
-
-fn no_widths(glyphs: [font.Glyph]) -> Text {
-  names = glyphs.map(glyph => "{font.name_of(glyph.char)} ({glyph.face.name})")
-  "no width was given for {names.join(", ")}"
-}
-
-fn messages_for(mistakes: proofreading.Mistakes) -> List<Text> {
-  var messages = mistakes.findings.map(finding => {
-    in_script(finding.line_number, match finding.flaw {
-      :malformed(mistake) => mistake.message()
-      :bad_markup(mistake) => mistake.message
-      :too_many_words(count) => too_many_words(count)
-      :refused(refusal) => refusal.message
-    })
-  })
-
-  if not mistakes.missing.is_empty() { messages.push(no_widths(mistakes.missing)) }
-
-  messages
-}
-
-fn no_fit(misfit: comic.Misfit) -> Text {
-  within = if misfit.room is some(room) {
-    " in {lengths.show(room.width)}x{lengths.show(room.height)}"
-  } else {
-    ""
-  }
-
-  needs = misfit.attempts.map(attempt => need_of(attempt))
-  in_script(misfit.line_number, "no ratio fits{within}: {needs.join("; ")}")
-}
-
-fn need_of(attempt: Attempt) -> Text {
-  balloon = attempt.layout?.balloon
-    else return "{attempt.ratio} is over the limit of 1000000 units wide or high"
-  "{attempt.ratio} needs {lengths.show(balloon.width)} wide, {lengths.show(balloon.height)} high"
-}
-
-fn in_script(line_number: Int, message: Str) -> Text {
-  "line {line_number} of the script: {message}"
 }
