@@ -1,5 +1,5 @@
-// The wording of each refusal. A mistake that needs no details has its words in the table of the
-// module that finds it, and here is given its line.
+// The messages for what's wrong with a speech, a script or the widths. A mistake that needs no
+// details has its words in the module that finds it, and only gets its line number here.
 import ./choosing { Attempt }
 import ./comic
 import ./dialogue
