@@ -1,5 +1,5 @@
 // What a script's brackets say about one speech: the ratios to try, and the room that it has.
-import ./lengths
+import ./lengths { max_units }
 import ./oval { Positive, Ratio }
 
 // The most that a balloon's width and height may be.
@@ -9,8 +9,8 @@ pub data Brackets { ratios: List<Ratio> = [], room: Room? = none }
 
 pub table Mistake | message: Str {
   empty_item      | "the brackets have an empty item"
-  bad_ratio       | "expected a ratio such as 3:2 or 1.5, or a room such as max 80x40, with numbers from 0.001 to 1000000 and at most 3 decimal places"
-  bad_room        | "a room is written as in max 80x40, with numbers from 0.001 to 1000000 and at most 3 decimal places"
+  bad_ratio       | "expected a ratio such as 3:2 or 1.5, or a room such as max 80x40, with numbers from 0.001 to {max_units} and at most 3 decimal places"
+  bad_room        | "a room is written as in max 80x40, with numbers from 0.001 to {max_units} and at most 3 decimal places"
   second_room     | "a speech can have only one max"
 }
 

@@ -2,7 +2,7 @@
 // if it has one, its emphasized width.
 import unicode
 import ./endings
-import ./lengths { Length }
+import ./lengths { Length, max_units }
 
 pub type Face = regular | emphasized
 
@@ -14,7 +14,7 @@ pub type Font { widths: Map<Glyph, Length> }
 pub table Mistake | message: Str {
   bad_columns     | "expected a character, its regular width and its emphasized width"
   bad_character   | "expected one character, the word space, or a code such as U+00A0"
-  bad_width       | "a width is a number from 0 to 1000000, with at most three decimal places"
+  bad_width       | "a width is a number from 0 to {max_units}, with at most three decimal places"
   repeated        | "this character is already listed"
 }
 

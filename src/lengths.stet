@@ -1,12 +1,18 @@
 // Lengths are whole thousandths of the letterer's unit, so that widths add up and compare exactly.
 
-// A million units. The test of a corner multiplies four lengths, and that has to fit in an i128.
-pub const max_length = 1_000_000_000
+// The limit on every number that's given, and on a balloon's size. The test of a corner multiplies
+// four lengths, and that has to fit in an i128.
+pub const max_units = 1_000_000
+pub const max_length = 1000 * max_units
 
 pub type Length = Int where 0 <= it <= max_length
 
 // A length as people write it, such as 6.25.
 pub type Units = Decimal(3)
+
+// A `where`'s message can't name a constant, so a test in main.tests ties these two to max_units.
+pub type PositiveUnits = Units where 0 < it <= max_units, "must be above 0 and at most 1000000"
+pub type NonNegativeUnits = Units where 0 <= it <= max_units, "must be from 0 to 1000000"
 
 pub fn parse(text: Str) -> Length? {
   amount = try Units.read(text)

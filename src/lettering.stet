@@ -3,6 +3,7 @@
 import ./dialogue { BadMarkup, spaced }
 import ./fitting { Layout }
 import ./font { Font }
+import ./lengths { max_units }
 import ./markup { chars_of, is_well_marked, words_in }
 import ./measuring { MissingWidths, are_measures, has_all, lacking }
 import ./oval { Style }
@@ -16,7 +17,7 @@ pub data TooManyWords { count: Int }
 
 pub table Refusal | message: Str {
   no_words        | "the speech has no words"
-  too_large       | "the balloon would be more than 1000000 units wide or high"
+  too_large       | "the balloon would be more than {max_units} units wide or high"
 }
 
 // A speech that's ready to be fitted.

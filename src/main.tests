@@ -1,6 +1,7 @@
 // How the command takes its options and files. Its other tests are in src/command/, by subject.
 import server/scenarios { run_command, write_file }
 import ./command/harness { printed, refusal, usual, with_tool }
+import ./lengths { max_units }
 
 test "the options and both files decide the size" with scenarios {
   with_tool(() => {
@@ -61,6 +62,15 @@ test "wherever a number is refused, the message names the limit that it broke" w
     result = run_command(options, input: "A")
     expect result.exit_code != 0 and result.stdout == ""
     expect result.stderr.contains(limit)
+  })
+}
+
+test "the limit that's written out for a length option is max_units" with scenarios {
+  with_tool(() => {
+    expect run_command("-w hand -l {max_units}.001 -p 4")
+      == refusal(2, ["--line-height: must be above 0 and at most {max_units} (see --help)"])
+    expect run_command("-w hand -l 9 -p {max_units}.001")
+      == refusal(2, ["--padding: must be from 0 to {max_units} (see --help)"])
   })
 }
 

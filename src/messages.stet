@@ -4,7 +4,7 @@ import ./choosing { Attempt }
 import ./comic
 import ./dialogue
 import ./font
-import ./lengths
+import ./lengths { max_units }
 import ./lettering
 import ./proofreading
 
@@ -55,7 +55,7 @@ pub fn no_fit(misfit: comic.Misfit) -> Text {
 
 fn need_of(attempt: Attempt) -> Text {
   balloon = attempt.layout?.balloon
-    else return "{attempt.ratio} is over the limit of 1000000 units wide or high"
+    else return "{attempt.ratio} is over the limit of {max_units} units wide or high"
   "{attempt.ratio} needs {lengths.show(balloon.width)} wide, {lengths.show(balloon.height)} high"
 }
 

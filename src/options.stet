@@ -1,6 +1,6 @@
 // The command line. The comments on Options are printed by --help.
 import cli
-import ./lengths { Units }
+import ./lengths { NonNegativeUnits, PositiveUnits }
 import ./oval { Ratio, Style }
 
 // Breaks one speech into centered lines for the smallest oval balloon. Mark emphasis with
@@ -9,7 +9,7 @@ pub data Options {
   speech: cli.FileOrDash?,  // the dialogue, or standard input if there's none
   widths: cli.File,  // regular and emphasized widths, in lines such as "A 6.2 6.9"
   line_height: PositiveUnits,  // the height of each line
-  padding: Padding,  // the margin between the text's oval and the balloon's outline
+  padding: NonNegativeUnits,  // the margin between the text's oval and the balloon's outline
   ratio: Ratio = Ratio { across: 3000, down: 2000 },  // the balloon's width to its height
   step: PositiveUnits = 0.001,  // round each balloon's width and height up to whole steps
   show_widths: Bool,  // print each line's measured width beside it
@@ -24,9 +24,6 @@ pub Options is cli.Cli {
   ratio as "-r --ratio W:H",
   step as "--step LENGTH"
 }
-
-type PositiveUnits = Units where 0 < it <= 1_000_000, "must be above 0 and at most 1000000"
-type Padding = Units where 0 <= it <= 1_000_000, "must be from 0 to 1000000"
 
 pub spec fn is_style_of(style: Style, options: Options) -> Bool {
   style.line_height == options.line_height.units

@@ -1,5 +1,5 @@
 // The geometry of a balloon: how wide each line of a centered stack may be.
-import ./lengths { Length, max_length }
+import ./lengths { Length, max_length, max_units }
 
 part proofs/oval
 
@@ -14,7 +14,7 @@ pub Ratio is Shown {
 
 // Reads 3:2, or 1.5 for 1.5:1. Both parts are kept in thousandths, as lengths are.
 pub Ratio is FromText {
-  misfit = "has to be two numbers such as 3:2, or one such as 1.5, each from 0.001 to 1000000 with at most 3 decimal places"
+  misfit = "has to be two numbers such as 3:2, or one such as 1.5, each from 0.001 to {max_units} with at most 3 decimal places"
 
   fn read(text: Str) -> Ratio? {
     (across, down) = text.cut(':')
