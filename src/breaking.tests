@@ -1,7 +1,7 @@
 import random
 import ./helpers { ruler_of }
 
-test "lines stay within their rooms" {
+test "lines stay within their allowances" {
   ruler = ruler_of([2, 2, 2, 2, 2], 1)
   expect best_breaks(ruler, [2, 8, 2], true) == [0, 1, 4, 5]
   expect best_breaks(ruler, [2, 7, 2], true) is none
@@ -22,19 +22,19 @@ test "a wedge will do only if the speech needn't taper" {
   expect best_breaks(ruler, [5, 5, 5], true) is none
 }
 
-test "the unused room is shared evenly, and the earlier break wins a tie" {
+test "the unused allowance is shared evenly, and the earlier break wins a tie" {
   expect best_breaks(ruler_of([1, 1, 1, 1, 1, 1, 1], 0), [4, 5, 4], true) == [0, 2, 5, 7]
   expect best_breaks(ruler_of([1, 1, 1, 1, 1, 1], 0), [3, 4, 3], true) == [0, 1, 4, 6]
 }
 
 // The claim on `is_hopeless` would let it always say false, which would only make the search slow.
-test "the full search is only run on rooms that have a solution" (seed: u64) {
+test "the full search is only run on allowances that have a solution" (seed: u64) {
   var rng = random.new(seed)
   for _ in 0..50 {
     ruler = ruler_of(List.filled_by(1 + rng.below(16), _ => rng.below(7)), rng.below(3))
-    rooms = List.filled_by<Length>(1 + rng.below(8), _ => rng.below(40))
+    allowances = List.filled_by<Length>(1 + rng.below(8), _ => rng.below(40))
     must_taper = rng.below(2) == 0
-    expect is_hopeless(ruler, rooms, must_taper, earliest_breaks(ruler, rooms))
-      == (best_breaks(ruler, rooms, must_taper) is none)
+    expect is_hopeless(ruler, allowances, must_taper, earliest_breaks(ruler, allowances))
+      == (best_breaks(ruler, allowances, must_taper) is none)
   }
 }

@@ -34,13 +34,13 @@ pub spec fn is_too_small(words: [Word], style: Style, height: Int) -> Bool {
 }
 
 // README.md's order of ties. No allowed breaks have fewer lines than these, and those with as many
-// are no better, judged by the room that the oval has for each line.
+// are no better, judged by the allowance that the oval has for each line.
 pub spec fn wins_ties(words: [Word], style: Style, breaks: [Int], balloon: Oval) -> Bool {
-  any rooms: List<Length> {
-    oval.are_rooms(rooms, balloon, style, breaks.size - 1) and every rival: List<Int> {
+  any allowances: List<Length> {
+    oval.are_allowances(allowances, balloon, style, breaks.size - 1) and every rival: List<Int> {
       if is_allowed(words, style, rival, balloon) {
         breaks.size < rival.size
-          or (breaks.size == rival.size and breaking.is_no_worse(words, rooms, breaks, rival))
+          or (breaks.size == rival.size and breaking.is_no_worse(words, allowances, breaks, rival))
       }
     }
   }
@@ -80,7 +80,7 @@ pub proof fn other_speech_can_taper(words: [Word]) {
   prove are_breaks(words, breaks) and never_dips(widths) and bulges(widths)
 }
 
-// Letting one or two lines compete never costs room: the balloon is no larger than any that holds
+// Letting one or two lines compete costs nothing: the balloon is no larger than any that holds
 // a taper, or that holds any lines with no dip if the speech can't taper.
 pub proof fn short_layouts_cost_nothing(words: [Word], style: Style, best: Layout, rival: Layout) {
   require is_best(words, style, best), are_breaks(words, rival.breaks)
@@ -155,10 +155,10 @@ fn breaks_within(ruler: Ruler, style: Style, balloon: Oval) -> List<Int>? {
       if is_allowed(ruler.words, style, rival, balloon) { rival.size > line_count }
     }
 
-    rooms = try oval.rooms(balloon, style, line_count)
+    allowances = try oval.allowances(balloon, style, line_count)
     must_taper = line_count >= 3 and ruler.can_taper()
-    proof solutions_are_allowed(ruler.words, style, balloon, rooms, must_taper)
-    if breaking.best_breaks(ruler, rooms, must_taper) is some(breaks) { return breaks }
+    proof solutions_are_allowed(ruler.words, style, balloon, allowances, must_taper)
+    if breaking.best_breaks(ruler, allowances, must_taper) is some(breaks) { return breaks }
   }
 
   none

@@ -51,9 +51,9 @@ pub fn rankings(words: [Word], style: Style, height: Int) -> List<Ranking> {
   balloon = balloon_of(height, style)
   var fitting = List<Candidate>()
   for line_count in 1..words.size + 1 {
-    rooms = List.filled_by(line_count, row => room_of(balloon, style, line_count, row))
-    if rooms.all(room => room >= 0) {
-      fitting.append(ways_to_finish(Candidate { breaks: [0], widths: [] }, words, rooms))
+    allowances = List.filled_by(line_count, row => allowance_of(balloon, style, line_count, row))
+    if allowances.all(allowance => allowance >= 0) {
+      fitting.append(ways_to_finish(Candidate { breaks: [0], widths: [] }, words, allowances))
     }
   }
 
@@ -70,25 +70,30 @@ pub fn rankings(words: [Word], style: Style, height: Int) -> List<Ranking> {
 }
 
 // Every way to put the rest of the words below these top lines with no dip, on a line for each
-// room.
-fn ways_to_finish(top: Candidate, words: [Word], rooms: [Int]) -> List<Candidate> {
+// allowance.
+fn ways_to_finish(top: Candidate, words: [Word], allowances: [Int]) -> List<Candidate> {
   start = top.breaks[top.breaks.size - 1]
-  if rooms.is_empty() {
+  if allowances.is_empty() {
     return if start == words.size { [top] } else { [] }
   }
 
   if start == words.size { return [] }
 
-  // The rest can't fit if it's wider than all the rooms, even with the widest space at each break.
+  // The rest can't fit if it's wider than all the allowances, even with the widest space at each
+  // break.
   widest_space = words.map(word => word.space_after).max() else 0
-  if width_of(words[start..]) > rooms.sum() + (rooms.size - 1) * widest_space { return [] }
+  if width_of(words[start..]) > allowances.sum() + (allowances.size - 1) * widest_space {
+    return []
+  }
 
   var ways = List<Candidate>()
   for end in start + 1..words.size + 1 {
     width = width_of(words[start..end])
-    if width > rooms[0] { break }
+    if width > allowances[0] { break }
     longer = Candidate { breaks: top.breaks + [end], widths: top.widths + [width] }
-    if rises_then_falls(longer.widths) { ways.append(ways_to_finish(longer, words, rooms[1..])) }
+    if rises_then_falls(longer.widths) {
+      ways.append(ways_to_finish(longer, words, allowances[1..]))
+    }
   }
 
   ways
@@ -137,15 +142,15 @@ fn holds_row(balloon: Oval, style: Style, line_count: Int, row: Int, x: Int) -> 
 fn slack(balloon: Oval, style: Style, widths: [Int]) -> Int {
   var total = 0
   for row, width in widths {
-    room = room_of(balloon, style, widths.size, row)
-    total += (room - width) * (room - width)
+    allowance = allowance_of(balloon, style, widths.size, row)
+    total += (allowance - width) * (allowance - width)
   }
 
   total
 }
 
 // This is -1 if the row can't hold even a line of no width.
-fn room_of(balloon: Oval, style: Style, line_count: Int, row: Int) -> Int {
+fn allowance_of(balloon: Oval, style: Style, line_count: Int, row: Int) -> Int {
   least_where(x => not holds_row(balloon, style, line_count, row, x)) - 1
 }
 

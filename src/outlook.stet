@@ -1,6 +1,6 @@
-// Tells cheaply that a stack's rooms have no solution, which is so for most that are tried. The
-// full search keeps a draft for every edge. This only keeps the range of last widths for each end
-// and trend, which is enough to tell whether the next line could be narrower, as wide or wider.
+// Tells cheaply that a stack's allowances have no solution, which is so for most that are tried.
+// The full search keeps a draft for every edge. This only keeps the range of last widths for each
+// end and trend, which is enough to tell whether the next line could be narrower, as wide or wider.
 part of breaking
 
 data Span { least: Int, most: Int }
@@ -32,43 +32,43 @@ fn Outlook.add(edit self, edge: Edge) {
   span = Span { least: min(span?.least else width, width), most: max(span?.most else width, width) }
 }
 
-fn is_hopeless(ruler: Ruler, rooms: [Length], must_taper: Bool, earliest: [Int]) -> Bool {
-  proved require are_earliest(ruler.words, rooms, 0, earliest)
+fn is_hopeless(ruler: Ruler, allowances: [Length], must_taper: Bool, earliest: [Int]) -> Bool {
+  proved require are_earliest(ruler.words, allowances, 0, earliest)
   claim every rival: List<Int> {
-    if solves(ruler.words, rooms, must_taper, rival) { not result }
+    if solves(ruler.words, allowances, must_taper, rival) { not result }
   }
 
   var outlook = Outlook(ruler)
   outlook.add(Edge { end: 0, last_width: 0, trend: :level })
-  for row, room in rooms {
+  for row, allowance in allowances {
     invariant every rival: List<Int> {
-      if solves(ruler.words, rooms, must_taper, rival) {
-        foresees(ruler.words, rooms, row, outlook, rival)
+      if solves(ruler.words, allowances, must_taper, rival) {
+        foresees(ruler.words, allowances, row, outlook, rival)
       }
     }
 
     if outlook.spans.all(spans => spans.all(span => span is none)) { return true }
 
-    next = outlook.below(ruler, room, earliest[row + 1])
+    next = outlook.below(ruler, allowance, earliest[row + 1])
     prove every rival: List<Int> {
-      if solves(ruler.words, rooms, must_taper, rival) {
-        foresees(ruler.words, rooms, row + 1, next, rival)
+      if solves(ruler.words, allowances, must_taper, rival) {
+        foresees(ruler.words, allowances, row + 1, next, rival)
       }
     } by {
-      still_foresees(ruler.words, rooms, must_taper, rival, earliest, row, outlook, next)
+      still_foresees(ruler.words, allowances, must_taper, rival, earliest, row, outlook, next)
     }
 
     outlook = next
   }
 
   prove every rival: List<Int> {
-    if solves(ruler.words, rooms, must_taper, rival) {
+    if solves(ruler.words, allowances, must_taper, rival) {
       any edge: Edge {
         outlook.covers(edge) and is_finished(ruler.words, must_taper, edge)
       }
     }
   } by {
-    foreseen_edge_finishes(ruler.words, rooms, must_taper, rival, outlook)
+    foreseen_edge_finishes(ruler.words, allowances, must_taper, rival, outlook)
   }
 
   finished = outlook.spans[ruler.words.size]
@@ -76,12 +76,12 @@ fn is_hopeless(ruler: Ruler, rooms: [Length], must_taper: Bool, earliest: [Int])
 }
 
 // The outlook after one more line.
-fn Outlook.below(self, ruler: Ruler, room: Length, earliest_end: Int) -> Outlook {
+fn Outlook.below(self, ruler: Ruler, allowance: Length, earliest_end: Int) -> Outlook {
   proved require @spans.size == ruler.words.size + 1
   claim result.spans.size == @spans.size
   claim every edge: Edge {
     if @covers(edge) {
-      result.follows(ruler.words, room, edge, earliest_end, @spans.size)
+      result.follows(ruler.words, allowance, edge, earliest_end, @spans.size)
     }
   }
 
@@ -90,12 +90,12 @@ fn Outlook.below(self, ruler: Ruler, room: Length, earliest_end: Int) -> Outlook
     for at, trend in Trend.all {
       invariant every edge: Edge {
         if @covers(edge) and (edge.end < start or (edge.end == start and Int(edge.trend) < at)) {
-          next.follows(ruler.words, room, edge, earliest_end, @spans.size)
+          next.follows(ruler.words, allowance, edge, earliest_end, @spans.size)
         }
       }
 
       span = spans[at] else continue
-      next.add_lines(ruler, room, earliest_end, start, trend, span)
+      next.add_lines(ruler, allowance, earliest_end, start, trend, span)
     }
   }
 
@@ -106,7 +106,7 @@ fn Outlook.below(self, ruler: Ruler, room: Length, earliest_end: Int) -> Outlook
 fn Outlook.add_lines(
   edit self,
   ruler: Ruler,
-  room: Length,
+  allowance: Length,
   earliest_end: Int,
   start: Size,
   trend: Trend,
@@ -120,21 +120,21 @@ fn Outlook.add_lines(
 
   claim every edge: Edge {
     if edge.end == start and edge.trend == trend and span.least <= edge.last_width <= span.most {
-      @follows(ruler.words, room, edge, earliest_end, @spans.size)
+      @follows(ruler.words, allowance, edge, earliest_end, @spans.size)
     }
   }
 
   for end in max(start + 1, earliest_end)..ruler.words.size + 1 {
     invariant every edge: Edge {
       if edge.end == start and edge.trend == trend and span.least <= edge.last_width <= span.most {
-        @follows(ruler.words, room, edge, earliest_end, end)
+        @follows(ruler.words, allowance, edge, earliest_end, end)
       }
     }
 
     width = ruler.width(start, end)
-    if width > room {
+    if width > allowance {
       prove every later in end..ruler.words.size + 1 {
-        line_width(ruler.words, start, later) > room
+        line_width(ruler.words, start, later) > allowance
       }
 
       break

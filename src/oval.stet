@@ -85,35 +85,41 @@ pub spec fn is_too_crowded(balloon: Oval, style: Style, line_count: Int) -> Bool
     or balloon.height < 2 * style.padding + line_count * style.line_height
 }
 
-// Each row's room is a width that the oval holds there, and one thousandth more would be too much.
-pub spec fn are_rooms(rooms: [Length], balloon: Oval, style: Style, line_count: Int) -> Bool {
-  rooms.size == line_count and every row in 0..line_count {
-    holds_line(balloon, style, line_count, row, rooms[row])
-      and not holds_line(balloon, style, line_count, row, rooms[row] + 1)
+// A row's allowance is the greatest width that its line may have. The oval holds that width there,
+// and one thousandth more would be too much.
+pub spec fn are_allowances(
+  allowances: [Length],
+  balloon: Oval,
+  style: Style,
+  line_count: Int,
+) -> Bool {
+  allowances.size == line_count and every row in 0..line_count {
+    holds_line(balloon, style, line_count, row, allowances[row])
+      and not holds_line(balloon, style, line_count, row, allowances[row] + 1)
   }
 }
 
-// Returns the greatest width that each line of a stack may have, from the top down, or none if the
-// balloon has no room for that many lines.
-pub fn rooms(balloon: Oval, style: Style, line_count: Int) -> List<Length>? {
+// Returns the allowance of each line of a stack, from the top down, or none if the balloon can't
+// hold that many lines.
+pub fn allowances(balloon: Oval, style: Style, line_count: Int) -> List<Length>? {
   require line_count >= 1
   claim (result is none) == is_too_crowded(balloon, style, line_count)
-  claim if result is some(widths) { are_rooms(widths, balloon, style, line_count) }
+  claim if result is some(widths) { are_allowances(widths, balloon, style, line_count) }
 
   width = balloon.width - 2 * style.padding
   height = balloon.height - 2 * style.padding
   if width <= 0 or i128(line_count) * style.line_height > height { return none }
 
-  List.filled_by(line_count, row => room(balloon, style, line_count, row))
+  List.filled_by(line_count, row => allowance(balloon, style, line_count, row))
 }
 
-fn room(balloon: Oval, style: Style, line_count: Int, row: Int) -> Length {
+fn allowance(balloon: Oval, style: Style, line_count: Int, row: Int) -> Length {
   require 0 <= row < line_count
   proved require not is_too_crowded(balloon, style, line_count)
   claim holds_line(balloon, style, line_count, row, result)
   claim not holds_line(balloon, style, line_count, row, result + 1)
 
-  // The edge that's farther from the center has less room.
+  // The edge that's farther from the center allows less width.
   top = line_count - 2 * row
   far_edge = max(top, 2 - top) * style.line_height
   width = balloon.width - 2 * style.padding

@@ -11,22 +11,22 @@ test "a balloon has the preferred proportions, with its width rounded up" {
 test "a corner may touch the oval" {
   // A box of 800 by 600 has a diagonal of 1000.
   circle = Oval { width: 1000, height: 1000 }
-  expect rooms(circle, style_of(600, 0, 1, 1), 1) == [800]
-  expect rooms(circle, style_of(300, 0, 1, 1), 2) == [800, 800]
-  expect rooms(circle, style_of(200, 0, 1, 1), 4) == [600, 916, 916, 600]
-  expect rooms(circle, style_of(200, 0, 1, 1), 5) == [0, 800, 979, 800, 0]
+  expect allowances(circle, style_of(600, 0, 1, 1), 1) == [800]
+  expect allowances(circle, style_of(300, 0, 1, 1), 2) == [800, 800]
+  expect allowances(circle, style_of(200, 0, 1, 1), 4) == [600, 916, 916, 600]
+  expect allowances(circle, style_of(200, 0, 1, 1), 5) == [0, 800, 979, 800, 0]
 }
 
 test "the padding comes off all four sides" {
   balloon = Oval { width: 2100, height: 1100 }
-  expect rooms(balloon, style_of(600, 50, 2, 1), 1) == [1600]
-  expect rooms(balloon, style_of(501, 50, 2, 1), 2) is none
-  expect rooms(Oval { width: 100, height: 1000 }, style_of(1, 50, 1, 10), 1) is none
+  expect allowances(balloon, style_of(600, 50, 2, 1), 1) == [1600]
+  expect allowances(balloon, style_of(501, 50, 2, 1), 2) is none
+  expect allowances(Oval { width: 100, height: 1000 }, style_of(1, 50, 1, 10), 1) is none
 }
 
 test "the largest balloon of any style can be measured" (style: Style) {
   balloon = style.balloon(style.max_height())
-  if rooms(balloon, style, 3) is some(widths) {
+  if allowances(balloon, style, 3) is some(widths) {
     expect widths[0] == widths[2] <= widths[1] <= balloon.width
   }
 }

@@ -2,22 +2,22 @@
 // any given solution, which these lemmas call the rival, and is no worse than those lines.
 part of breaking
 
-// These top lines are within their rooms, have no dip, and end at this edge.
-spec fn leads_to(words: [Word], rooms: [Length], breaks: [Int], edge: Edge) -> Bool {
+// These top lines are within their allowances, have no dip, and end at this edge.
+spec fn leads_to(words: [Word], allowances: [Length], breaks: [Int], edge: Edge) -> Bool {
   widths = line_widths(words, breaks)
   are_top_breaks(words, breaks)
-    and widths.size <= rooms.size
-    and (every row in 0..widths.size { widths[row] <= rooms[row] })
+    and widths.size <= allowances.size
+    and (every row in 0..widths.size { widths[row] <= allowances[row] })
     and edge.end == breaks[breaks.size - 1]
     and (widths.size == 0
       or (edge.last_width == widths[widths.size - 1] and has_trend(widths, edge.trend)))
 }
 
-spec fn are_sound(words: [Word], rooms: [Length], rows: Int, drafts: [Draft]) -> Bool {
+spec fn are_sound(words: [Word], allowances: [Length], rows: Int, drafts: [Draft]) -> Bool {
   every draft in drafts {
     draft.breaks.size == rows + 1
-      and leads_to(words, rooms, draft.breaks, draft.edge)
-      and draft.slack == slack_of(words, rooms, draft.breaks)
+      and leads_to(words, allowances, draft.breaks, draft.edge)
+      and draft.slack == slack_of(words, allowances, draft.breaks)
   }
 }
 
@@ -44,40 +44,46 @@ spec fn are_in_order(drafts: [Draft]) -> Bool {
   }
 }
 
-spec fn keeps_up(words: [Word], rooms: [Length], rows: Int, drafts: [Draft], rival: [Int]) -> Bool {
+spec fn keeps_up(
+  words: [Word],
+  allowances: [Length],
+  rows: Int,
+  drafts: [Draft],
+  rival: [Int],
+) -> Bool {
   0 <= rows < rival.size
-    and any draft in drafts { stands_for(words, rooms, draft, rival[..rows + 1]) }
+    and any draft in drafts { stands_for(words, allowances, draft, rival[..rows + 1]) }
 }
 
-spec fn stands_for(words: [Word], rooms: [Length], draft: Draft, top: [Int]) -> Bool {
-  leads_to(words, rooms, top, draft.edge) and is_no_worse(words, rooms, draft.breaks, top)
+spec fn stands_for(words: [Word], allowances: [Length], draft: Draft, top: [Int]) -> Bool {
+  leads_to(words, allowances, top, draft.edge) and is_no_worse(words, allowances, draft.breaks, top)
 }
 
 // The edge below this one if the next line stops at `end`, or none if that line isn't allowed.
-spec fn edge_below(words: [Word], room: Length, edge: Edge, end: Int) -> Edge? {
+spec fn edge_below(words: [Word], allowance: Length, edge: Edge, end: Int) -> Edge? {
   width = line_width(words, edge.end, end)
-  if 0 <= edge.end < end <= min(words.size, Int.max_value()) and width <= room {
+  if 0 <= edge.end < end <= min(words.size, Int.max_value()) and width <= allowance {
     edge.after(end, width)
   } else {
     none
   }
 }
 
-spec fn comes_from(words: [Word], room: Length, drafts: [Draft], next: Draft) -> Bool {
-  any draft in drafts { is_below(words, room, draft, next) }
+spec fn comes_from(words: [Word], allowance: Length, drafts: [Draft], next: Draft) -> Bool {
+  any draft in drafts { is_below(words, allowance, draft, next) }
 }
 
-spec fn is_below(words: [Word], room: Length, draft: Draft, next: Draft) -> Bool {
+spec fn is_below(words: [Word], allowance: Length, draft: Draft, next: Draft) -> Bool {
   next.breaks == draft.breaks + [next.edge.end]
-    and edge_below(words, room, draft.edge, next.edge.end) == next.edge
-    and next.slack == draft.slack + squared(room - next.edge.last_width)
+    and edge_below(words, allowance, draft.edge, next.edge.end) == next.edge
+    and next.slack == draft.slack + squared(allowance - next.edge.last_width)
 }
 
 // None of the drafts leads to the same edge in a better way.
-spec fn is_best_way(words: [Word], room: Length, drafts: [Draft], next: Draft) -> Bool {
+spec fn is_best_way(words: [Word], allowance: Length, drafts: [Draft], next: Draft) -> Bool {
   every draft in drafts {
-    if edge_below(words, room, draft.edge, next.edge.end) == next.edge {
-      slack = draft.slack + squared(room - next.edge.last_width)
+    if edge_below(words, allowance, draft.edge, next.edge.end) == next.edge {
+      slack = draft.slack + squared(allowance - next.edge.last_width)
       precedes(next.slack, next.breaks, slack, draft.breaks + [next.edge.end])
     }
   }
@@ -89,14 +95,14 @@ spec fn has_edge(drafts: [Draft], edge: Edge) -> Bool {
 
 spec fn is_explored(
   words: [Word],
-  room: Length,
+  allowance: Length,
   edge: Edge,
   from: Int,
   to: Int,
   reached: Set<Edge>,
 ) -> Bool {
   every end in from..to {
-    if edge_below(words, room, edge, end) is some(below) { reached.has(below) }
+    if edge_below(words, allowance, edge, end) is some(below) { reached.has(below) }
   }
 }
 
@@ -105,43 +111,43 @@ spec fn is_finished(words: [Word], must_taper: Bool, edge: Edge) -> Bool {
 }
 
 // From this row down, no line could begin a word earlier.
-spec fn are_earliest(words: [Word], rooms: [Length], from: Int, earliest: [Int]) -> Bool {
-  earliest.size == rooms.size + 1
-    and earliest[rooms.size] == words.size
-    and every row in max(from, 0)..rooms.size {
+spec fn are_earliest(words: [Word], allowances: [Length], from: Int, earliest: [Int]) -> Bool {
+  earliest.size == allowances.size + 1
+    and earliest[allowances.size] == words.size
+    and every row in max(from, 0)..allowances.size {
       0 <= earliest[row] <= earliest[row + 1] <= words.size
         and (earliest[row] == 0
-          or line_width(words, earliest[row] - 1, earliest[row + 1]) > rooms[row])
+          or line_width(words, earliest[row] - 1, earliest[row + 1]) > allowances[row])
     }
 }
 
 proof fn never_earlier(
   words: [Word],
-  rooms: [Length],
+  allowances: [Length],
   must_taper: Bool,
   rival: [Int],
   earliest: [Int],
   row: Int,
 ) {
-  require solves(words, rooms, must_taper, rival), are_earliest(words, rooms, 0, earliest)
-  require 0 <= row <= rooms.size
+  require solves(words, allowances, must_taper, rival), are_earliest(words, allowances, 0, earliest)
+  require 0 <= row <= allowances.size
   claim earliest[row] <= rival[row]
-  decreases rooms.size - row
+  decreases allowances.size - row
 
-  if row < rooms.size {
-    never_earlier(words, rooms, must_taper, rival, earliest, row + 1)
+  if row < allowances.size {
+    never_earlier(words, allowances, must_taper, rival, earliest, row + 1)
     if rival[row] < earliest[row] {
       more_words_are_wider(words, earliest[row] - 1, earliest[row + 1], rival[row], rival[row + 1])
     }
   }
 }
 
-proof fn next_line(words: [Word], rooms: [Length], breaks: [Int], edge: Edge, end: Int) {
-  require leads_to(words, rooms, breaks, edge), breaks.size <= rooms.size
+proof fn next_line(words: [Word], allowances: [Length], breaks: [Int], edge: Edge, end: Int) {
+  require leads_to(words, allowances, breaks, edge), breaks.size <= allowances.size
   require edge.end < end <= min(words.size, Int.max_value()),
-    line_width(words, edge.end, end) <= rooms[breaks.size - 1]
-  claim match edge_below(words, rooms[breaks.size - 1], edge, end) {
-    some(below) => leads_to(words, rooms, breaks + [end], below)
+    line_width(words, edge.end, end) <= allowances[breaks.size - 1]
+  claim match edge_below(words, allowances[breaks.size - 1], edge, end) {
+    some(below) => leads_to(words, allowances, breaks + [end], below)
     none => not never_dips(line_widths(words, breaks + [end]))
   }
 
@@ -155,36 +161,48 @@ proof fn next_line(words: [Word], rooms: [Length], breaks: [Int], edge: Edge, en
   }
 }
 
-proof fn slack_grows(words: [Word], rooms: [Length], breaks: [Int], end: Int) {
-  require 1 <= breaks.size <= rooms.size
-  claim slack_of(words, rooms, breaks + [end])
-    == slack_of(words, rooms, breaks)
-      + squared(rooms[breaks.size - 1] - line_width(words, breaks[breaks.size - 1], end))
+proof fn slack_grows(words: [Word], allowances: [Length], breaks: [Int], end: Int) {
+  require 1 <= breaks.size <= allowances.size
+  claim slack_of(words, allowances, breaks + [end])
+    == slack_of(words, allowances, breaks)
+      + squared(allowances[breaks.size - 1] - line_width(words, breaks[breaks.size - 1], end))
 }
 
 // Two ways to one edge end in the same line, so the lines above it decide between them.
-proof fn first_way_is_best(words: [Word], room: Length, drafts: [Draft], at: Int, next: Draft) {
-  require are_in_order(drafts), 0 <= at < drafts.size, is_below(words, room, drafts[at], next)
+proof fn first_way_is_best(
+  words: [Word],
+  allowance: Length,
+  drafts: [Draft],
+  at: Int,
+  next: Draft,
+) {
+  require are_in_order(drafts), 0 <= at < drafts.size, is_below(words, allowance, drafts[at], next)
   require every done in 0..at {
-    edge_below(words, room, drafts[done].edge, next.edge.end) != next.edge
+    edge_below(words, allowance, drafts[done].edge, next.edge.end) != next.edge
   }
 
-  claim is_best_way(words, room, drafts, next)
+  claim is_best_way(words, allowance, drafts, next)
 }
 
-proof fn stay_sound(words: [Word], rooms: [Length], row: Int, drafts: [Draft], longer: [Draft]) {
-  require 0 <= row < rooms.size, are_sound(words, rooms, row, drafts)
-  require every next in longer { comes_from(words, rooms[row], drafts, next) }
-  claim are_sound(words, rooms, row + 1, longer)
+proof fn stay_sound(
+  words: [Word],
+  allowances: [Length],
+  row: Int,
+  drafts: [Draft],
+  longer: [Draft],
+) {
+  require 0 <= row < allowances.size, are_sound(words, allowances, row, drafts)
+  require every next in longer { comes_from(words, allowances[row], drafts, next) }
+  claim are_sound(words, allowances, row + 1, longer)
 
   prove every next in longer {
     next.breaks.size == row + 2
-      and leads_to(words, rooms, next.breaks, next.edge)
-      and next.slack == slack_of(words, rooms, next.breaks)
+      and leads_to(words, allowances, next.breaks, next.edge)
+      and next.slack == slack_of(words, allowances, next.breaks)
   } by {
-    if drafts.first_where(draft => is_below(words, rooms[row], draft, next)) is some(above) {
-      next_line(words, rooms, above.breaks, above.edge, next.edge.end)
-      slack_grows(words, rooms, above.breaks, next.edge.end)
+    if drafts.first_where(draft => is_below(words, allowances[row], draft, next)) is some(above) {
+      next_line(words, allowances, above.breaks, above.edge, next.edge.end)
+      slack_grows(words, allowances, above.breaks, next.edge.end)
     }
   }
 }
@@ -196,7 +214,7 @@ proof fn top_never_dips(words: [Word], breaks: [Int], count: Int) {
 
 proof fn still_keeps_up(
   words: [Word],
-  rooms: [Length],
+  allowances: [Length],
   must_taper: Bool,
   rival: List<Int>,
   earliest: [Int],
@@ -204,31 +222,33 @@ proof fn still_keeps_up(
   drafts: [Draft],
   longer: [Draft],
 ) {
-  require solves(words, rooms, must_taper, rival), are_earliest(words, rooms, 0, earliest)
-  require 0 <= row < rooms.size,
-    keeps_up(words, rooms, row, drafts, rival),
+  require solves(words, allowances, must_taper, rival), are_earliest(words, allowances, 0, earliest)
+  require 0 <= row < allowances.size,
+    keeps_up(words, allowances, row, drafts, rival),
     words.size <= Int.max_value()
   require every draft in drafts {
     every end in earliest[row + 1]..words.size + 1 {
-      if edge_below(words, rooms[row], draft.edge, end) is some(edge) { has_edge(longer, edge) }
+      if edge_below(words, allowances[row], draft.edge, end) is some(edge) {
+        has_edge(longer, edge)
+      }
     }
   }
 
-  require are_sound(words, rooms, row, drafts), are_sound(words, rooms, row + 1, longer)
-  require every next in longer { is_best_way(words, rooms[row], drafts, next) }
-  claim keeps_up(words, rooms, row + 1, longer, rival)
+  require are_sound(words, allowances, row, drafts), are_sound(words, allowances, row + 1, longer)
+  require every next in longer { is_best_way(words, allowances[row], drafts, next) }
+  claim keeps_up(words, allowances, row + 1, longer, rival)
 
-  never_earlier(words, rooms, must_taper, rival, earliest, row + 1)
+  never_earlier(words, allowances, must_taper, rival, earliest, row + 1)
   top_never_dips(words, rival, row + 2)
   (top, end) = (rival[..row + 1], rival[row + 1])
   prove rival[..row + 2] == top + [end]
-  if drafts.first_where(draft => stands_for(words, rooms, draft, top)) is some(above) {
-    next_line(words, rooms, top, above.edge, end)
-    slack_grows(words, rooms, top, end)
-    if longer.first_where(next => edge_below(words, rooms[row], above.edge, end) == next.edge)
+  if drafts.first_where(draft => stands_for(words, allowances, draft, top)) is some(above) {
+    next_line(words, allowances, top, above.edge, end)
+    slack_grows(words, allowances, top, end)
+    if longer.first_where(next => edge_below(words, allowances[row], above.edge, end) == next.edge)
         is some(next) {
-      prove precedes(above.slack, above.breaks, slack_of(words, rooms, top), top)
-      added = squared(rooms[row] - line_width(words, rival[row], end))
+      prove precedes(above.slack, above.breaks, slack_of(words, allowances, top), top)
+      added = squared(allowances[row] - line_width(words, rival[row], end))
       prove precedes(next.slack, next.breaks, above.slack + added, above.breaks + [end])
       order_is_transitive(next.breaks, above.breaks + [end], top + [end])
     }
@@ -237,40 +257,44 @@ proof fn still_keeps_up(
 
 proof fn some_draft_finishes(
   words: [Word],
-  rooms: [Length],
+  allowances: [Length],
   must_taper: Bool,
   rival: [Int],
   drafts: [Draft],
 ) {
-  require solves(words, rooms, must_taper, rival), keeps_up(words, rooms, rooms.size, drafts, rival)
+  require solves(words, allowances, must_taper, rival),
+    keeps_up(words, allowances, allowances.size, drafts, rival)
   claim any draft in drafts {
-    is_finished(words, must_taper, draft.edge) and is_no_worse(words, rooms, draft.breaks, rival)
+    is_finished(words, must_taper, draft.edge)
+      and is_no_worse(words, allowances, draft.breaks, rival)
   }
 
-  if drafts.first_where(draft => stands_for(words, rooms, draft, rival)) is some(last) {
+  if drafts.first_where(draft => stands_for(words, allowances, draft, rival)) is some(last) {
     tapered_means_bulging(line_widths(words, rival), last.edge.trend)
   }
 }
 
 proof fn first_to_finish_is_best(
   words: [Word],
-  rooms: [Length],
+  allowances: [Length],
   must_taper: Bool,
   drafts: [Draft],
   best: Int,
 ) {
-  require are_sound(words, rooms, rooms.size, drafts), are_in_order(drafts), 0 <= best < drafts.size
+  require are_sound(words, allowances, allowances.size, drafts),
+    are_in_order(drafts),
+    0 <= best < drafts.size
   require every at in 0..best { not is_finished(words, must_taper, drafts[at].edge) }
   claim every rival: List<Int> {
     every at in 0..drafts.size {
       if is_finished(words, must_taper, drafts[at].edge)
-          and is_no_worse(words, rooms, drafts[at].breaks, rival) {
-        is_no_worse(words, rooms, drafts[best].breaks, rival)
+          and is_no_worse(words, allowances, drafts[at].breaks, rival) {
+        is_no_worse(words, allowances, drafts[best].breaks, rival)
       }
     }
   } by {
     if is_finished(words, must_taper, drafts[at].edge)
-        and is_no_worse(words, rooms, drafts[at].breaks, rival) {
+        and is_no_worse(words, allowances, drafts[at].breaks, rival) {
       prove precedes(drafts[best].slack, drafts[best].breaks, drafts[at].slack, drafts[at].breaks)
     }
   }

@@ -24,17 +24,18 @@ proof fn solutions_are_allowed(
   words: [Word],
   style: Style,
   balloon: Oval,
-  rooms: [Length],
+  allowances: [Length],
   must_taper: Bool,
 ) {
-  require oval.are_rooms(rooms, balloon, style, rooms.size)
-  require must_taper == (rooms.size >= 3 and not is_too_brief(words))
+  require oval.are_allowances(allowances, balloon, style, allowances.size)
+  require must_taper == (allowances.size >= 3 and not is_too_brief(words))
   claim every breaks: List<Int> {
-    if breaks.size == rooms.size + 1 {
-      breaking.solves(words, rooms, must_taper, breaks) == is_allowed(words, style, breaks, balloon)
+    if breaks.size == allowances.size + 1 {
+      breaking.solves(words, allowances, must_taper, breaks)
+        == is_allowed(words, style, breaks, balloon)
     }
   } by {
-    oval.rooms_decide(rooms, balloon, style, line_widths(words, breaks))
+    oval.allowances_decide(allowances, balloon, style, line_widths(words, breaks))
   }
 }
 

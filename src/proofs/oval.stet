@@ -47,21 +47,22 @@ proof fn narrower_line_fits(
   smaller_box_fits(width, height, wide, bottom, less, bottom)
 }
 
-// A stack fits exactly when each of its lines is within its room.
-pub proof fn rooms_decide(rooms: [Length], balloon: Oval, style: Style, widths: [Int]) {
-  require are_rooms(rooms, balloon, style, widths.size), every width in widths { width >= 0 }
+// A stack fits exactly when each of its lines is within its allowance.
+pub proof fn allowances_decide(allowances: [Length], balloon: Oval, style: Style, widths: [Int]) {
+  require are_allowances(allowances, balloon, style, widths.size),
+    every width in widths { width >= 0 }
   claim holds_stack(balloon, style, widths)
-    == every row in 0..widths.size { widths[row] <= rooms[row] }
+    == every row in 0..widths.size { widths[row] <= allowances[row] }
 
   prove every row in 0..widths.size {
-    holds_line(balloon, style, widths.size, row, widths[row]) == (widths[row] <= rooms[row])
+    holds_line(balloon, style, widths.size, row, widths[row]) == (widths[row] <= allowances[row])
   } by {
-    narrower_line_fits(balloon, style, widths.size, row, rooms[row], widths[row])
-    narrower_line_fits(balloon, style, widths.size, row, widths[row], rooms[row] + 1)
+    narrower_line_fits(balloon, style, widths.size, row, allowances[row], widths[row])
+    narrower_line_fits(balloon, style, widths.size, row, widths[row], allowances[row] + 1)
   }
 }
 
-// A stack that fits has room for its height.
+// A stack that fits is no higher than the padded oval.
 pub proof fn crowded_holds_nothing(balloon: Oval, style: Style, widths: [Int]) {
   require widths.size >= 1, holds_stack(balloon, style, widths)
   claim not is_too_crowded(balloon, style, widths.size)
