@@ -34,19 +34,19 @@ pub spec fn shows_winner(
   show_widths: Bool,
 ) -> Bool {
   any words: List<dialogue.Word> {
-    any measured: List<ruler.Word> {
+    any word_widths: List<ruler.Word> {
       any layout: Layout {
         any at: Int {
-          is_measured(speech.dialogue, font, words, measured)
+          is_measured(speech.dialogue, font, words, word_widths)
             and is_winner(
-              measured,
+              word_widths,
               style,
               proper_ratios(speech, style),
               speech.brackets.room,
               at,
               layout,
             )
-            and report.shows(output, words, measured, layout, show_widths)
+            and report.shows(output, words, word_widths, layout, show_widths)
             and is_lettering(
               output,
               speech.dialogue,
@@ -95,9 +95,9 @@ pub spec fn is_comic(
 // The entry is a speech that can't be lettered in its room at any of its ratios.
 pub spec fn is_misfit(entry: Entry, font: Font, style: Style) -> Bool {
   entry is :speech(speech) and any words: List<dialogue.Word> {
-    any measured: List<ruler.Word> {
-      is_measured(speech.dialogue, font, words, measured)
-        and has_no_option(measured, style, proper_ratios(speech, style), speech.brackets.room)
+    any word_widths: List<ruler.Word> {
+      is_measured(speech.dialogue, font, words, word_widths)
+        and has_no_option(word_widths, style, proper_ratios(speech, style), speech.brackets.room)
     }
   }
 }

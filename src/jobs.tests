@@ -140,13 +140,13 @@ pub fn Job.missing(self) -> List<Text> {
 // What should be printed if the smallest balloon is this high before any rounding, or none if it
 // isn't.
 pub fn Job.output(self, height: Int) -> Text? {
-  measured = List.filled_by(@words.size, at => {
+  word_widths = List.filled_by(@words.size, at => {
     space = @words.get(at + 1).map(next => space_between(@words[at], next))
     Word { width: @width_of(@words[at]), space_after: space.map(one => @width_of([one])) else 0 }
   })
 
-  if not model.rankings(measured, @style, height - 1).is_empty() { return none }
-  rankings = model.rankings(measured, @style, height)
+  if not model.rankings(word_widths, @style, height - 1).is_empty() { return none }
+  rankings = model.rankings(word_widths, @style, height)
   breaks = (try rankings.first()).breaks
   lines = List.filled_by(breaks.size - 1, row => spaced(@words[breaks[row]..breaks[row + 1]]))
   widest = try lines.map(line => columns_of(line)).max()

@@ -28,12 +28,12 @@ pub spec fn is_measured(
   speech: Str,
   font: Font,
   words: [dialogue.Word],
-  measured: [ruler.Word],
+  word_widths: [ruler.Word],
 ) -> Bool {
   is_well_marked(chars_of(speech))
     and words == words_in(chars_of(speech))
     and has_all(spaced(words), font)
-    and are_measures(measured, words, font)
+    and are_measures(word_widths, words, font)
 }
 
 // The speech has no mistake in its marks, has 1 to 500 words, and lacks no width.
@@ -52,11 +52,11 @@ pub spec fn is_lettering(
   show_widths: Bool,
 ) -> Bool {
   any words: List<dialogue.Word> {
-    any measured: List<ruler.Word> {
+    any word_widths: List<ruler.Word> {
       any layout: Layout {
-        is_measured(speech, font, words, measured)
-          and is_rounded_best(measured, style, layout)
-          and report.shows(output, words, measured, layout, show_widths)
+        is_measured(speech, font, words, word_widths)
+          and is_rounded_best(word_widths, style, layout)
+          and report.shows(output, words, word_widths, layout, show_widths)
       }
     }
   }
@@ -83,8 +83,8 @@ pub fn letter(speech: Str, font: Font, style: Style, show_widths: Bool) -> Text
 
   claim if fails Refusal.too_large {
     any words: List<dialogue.Word> {
-      any measured: List<ruler.Word> {
-        is_measured(speech, font, words, measured) and is_over_limit(measured, style)
+      any word_widths: List<ruler.Word> {
+        is_measured(speech, font, words, word_widths) and is_over_limit(word_widths, style)
       }
     }
   }

@@ -35,26 +35,28 @@ pub spec fn proper_space_after(words: [dialogue.Word], at: Int) -> [Glyph] {
 }
 
 // Each word and each space has the sum of its glyphs' widths.
-pub spec fn are_measures(measured: [ruler.Word], words: [dialogue.Word], font: Font) -> Bool {
-  measured.size == words.size and every at in 0..words.size {
-    measured[at].width == total_width(words[at], font)
-      and measured[at].space_after == total_width(proper_space_after(words, at), font)
+pub spec fn are_measures(word_widths: [ruler.Word], words: [dialogue.Word], font: Font) -> Bool {
+  word_widths.size == words.size and every at in 0..words.size {
+    word_widths[at].width == total_width(words[at], font)
+      and word_widths[at].space_after == total_width(proper_space_after(words, at), font)
   }
 }
 
 // The width that the fitter takes a line to have is that of the glyphs that are lettered on it.
 pub proof fn lines_are_as_lettered(
-  measured: [ruler.Word],
+  word_widths: [ruler.Word],
   words: [dialogue.Word],
   font: Font,
   start: Int,
   end: Int,
 ) {
-  require are_measures(measured, words, font), 0 <= start < end <= words.size
-  claim line_width(measured, start, end) == total_width(spaced(words[start..end]), font)
+  require are_measures(word_widths, words, font), 0 <= start < end <= words.size
+  claim line_width(word_widths, start, end) == total_width(spaced(words[start..end]), font)
   decreases end - start
 
-  if start < end - 1 { lines_are_as_lettered(measured, words, font, start, end - 1) }
+  if start < end - 1 {
+    lines_are_as_lettered(word_widths, words, font, start, end - 1)
+  }
 }
 
 pub fn measure(words: [dialogue.Word], font: Font) -> List<ruler.Word> {
@@ -62,15 +64,15 @@ pub fn measure(words: [dialogue.Word], font: Font) -> List<ruler.Word> {
   claim if fails MissingWidths(missing) { missing.glyphs == lacking(spaced(words), font) }
   claim if succeeds { are_measures(result, words, font) }
 
-  var measured = List<ruler.Word>(), missing = Set<Glyph>()
+  var word_widths = List<ruler.Word>(), missing = Set<Glyph>()
   for at, word in words {
     invariant missing.keys() == lacking(glyphs_before(words, at), font)
-    invariant measured.size == at and every done in 0..at {
-      measured[done].width == total_width(words[done], font)
-        and measured[done].space_after == total_width(proper_space_after(words, done), font)
+    invariant word_widths.size == at and every done in 0..at {
+      word_widths[done].width == total_width(words[done], font)
+        and word_widths[done].space_after == total_width(proper_space_after(words, done), font)
     }
 
-    measured.push(ruler.Word {
+    word_widths.push(ruler.Word {
       width: width_of(word, font, edit missing),
       space_after: width_of(space_after(words, at), font, edit missing),
     })
@@ -81,7 +83,7 @@ pub fn measure(words: [dialogue.Word], font: Font) -> List<ruler.Word> {
 
   if not missing.is_empty() { fail MissingWidths { glyphs: missing.keys() } }
 
-  measured
+  word_widths
 }
 
 fn space_after(words: [dialogue.Word], at: Int) -> List<Glyph> {

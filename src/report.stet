@@ -17,14 +17,14 @@ pub data Row { indent: Size, line: Text, margin: Size, width: Text? }
 pub spec fn are_rows(
   rows: [Row],
   words: [dialogue.Word],
-  measured: [ruler.Word],
+  word_widths: [ruler.Word],
   breaks: [Int],
   show_widths: Bool,
 ) -> Bool {
   rows.size == breaks.size - 1 and every at, row in rows {
     (start, end) = (breaks[at], breaks[at + 1])
     0 <= start < end <= words.size and spells(row.line, words[start..end]) and match row.width {
-      some(width) => show_widths and is_shown(width, line_width(measured, start, end))
+      some(width) => show_widths and is_shown(width, line_width(word_widths, start, end))
       none => not show_widths
     }
   }
@@ -54,13 +54,13 @@ pub spec fn size_bytes(balloon: Oval, tapers: Bool) -> [u8] {
 pub spec fn shows(
   report: [u8],
   words: [dialogue.Word],
-  measured: [ruler.Word],
+  word_widths: [ruler.Word],
   layout: Layout,
   show_widths: Bool,
 ) -> Bool {
-  tapers = bulges(line_widths(measured, layout.breaks))
+  tapers = bulges(line_widths(word_widths, layout.breaks))
   any rows: List<Row> {
-    are_rows(rows, words, measured, layout.breaks, show_widths)
+    are_rows(rows, words, word_widths, layout.breaks, show_widths)
       and report == rows.flat_map(row => row_bytes(row)) + size_bytes(layout.balloon, tapers)
   }
 }
@@ -69,15 +69,15 @@ pub spec fn shows(
 pub proof fn rows_read_back(
   rows: [Row],
   words: [dialogue.Word],
-  measured: [ruler.Word],
+  word_widths: [ruler.Word],
   breaks: [Int],
   show_widths: Bool,
 ) {
-  require are_rows(rows, words, measured, breaks, show_widths), are_breaks(measured, breaks)
-  require words.size == measured.size, dialogue.are_unbroken(words)
+  require are_rows(rows, words, word_widths, breaks, show_widths), are_breaks(word_widths, breaks)
+  require words.size == word_widths.size, dialogue.are_unbroken(words)
   claim rows.flat_map(row => words_in(chars_of(row.line))) == words
 
-  top_rows_read_back(rows, words, measured, breaks, show_widths, rows.size)
+  top_rows_read_back(rows, words, word_widths, breaks, show_widths, rows.size)
 }
 
 pub fn text(words: [dialogue.Word], ruler: Ruler, layout: Layout, show_widths: Bool) -> Text {
