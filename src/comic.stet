@@ -6,7 +6,7 @@ import ./fitting { Layout }
 import ./font { Font }
 import ./lettering { Measured, is_lettering, is_measured }
 import ./oval { Ratio, Style }
-import ./proofreading { Mistakes, Piece, is_clean }
+import ./proofreading { BadScript, Piece, is_clean }
 import ./report
 import ./ruler
 import ./script { Entry, Speech }
@@ -103,21 +103,21 @@ pub spec fn is_misfit(entry: Entry, font: Font, style: Style) -> Bool {
 }
 
 pub fn letter(text: Str, font: Font, style: Style, show_widths: Bool) -> Text
-    fails Mistakes | NoSpeeches | Misfits {
+    fails BadScript | NoSpeeches | Misfits {
   claim terminates
   claim if succeeds {
     is_comic(result, script.parse(text), font, style, show_widths)
   }
 
   // Each refusal has its cause, so a script that has none of them is lettered.
-  claim (fails Mistakes(_)) == any entry in script.parse(text) { not is_clean(entry, font) }
+  claim (fails BadScript(_)) == any entry in script.parse(text) { not is_clean(entry, font) }
   claim (fails NoSpeeches(_)) == every entry in script.parse(text) { entry is :heading(_) }
   claim if fails Misfits(_) {
     any entry in script.parse(text) { is_misfit(entry, font, style) }
   }
 
   // What can be found without a search doesn't wait for one.
-  claim if fails Mistakes(_) { fitting.fit never called }
+  claim if fails BadScript(_) { fitting.fit never called }
   claim if fails NoSpeeches(_) { fitting.fit never called }
 
   entries = script.parse(text)

@@ -21,12 +21,12 @@ test "the style's ratio applies only where none is listed" {
 
 test "a script needs a speech" {
   expect lettered(each("", "\n", "# PAGE 1\n// A: O\n")) fails NoSpeeches {}
-  expect lettered("# PAGE 1\nA O") fails Mistakes { .. }
+  expect lettered("# PAGE 1\nA O") fails BadScript { .. }
 }
 
 test "speeches that don't fit are all reported, but only if there's no other mistake" {
   text = "A [max 1x1]: O\nB: O\nC [4:3, 3:4, max 19x19]:\n O\n"
-  expect lettered(text + each("D: Z", "D:", "D", "D: *O")) fails Mistakes { .. }
+  expect lettered(text + each("D: Z", "D:", "D", "D: *O")) fails BadScript { .. }
   _ = lettered(text) catch Misfits(misfits) {
     expect misfits.speeches.map(misfit => (misfit.line_number, misfit.attempts.size))
       == [(1, 1), (3, 2)]

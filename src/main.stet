@@ -81,7 +81,7 @@ fn letter_speech(speech: Str, hand: Font, style: Style, show_widths: Bool) -> Te
 fn letter_script(text: Str, hand: Font, style: Style, show_widths: Bool) -> Text {
   comic.letter(text, hand, style, show_widths) catch e {
     fail Failure.bad_input(match e {
-      proofreading.Mistakes(mistakes) => messages.bad_script(mistakes)
+      proofreading.BadScript(bad) => messages.bad_script(bad)
       comic.NoSpeeches(_) => [messages.no_speeches]
       comic.Misfits(misfits) => misfits.speeches.map(misfit => messages.no_fit(misfit))
     })

@@ -27,9 +27,9 @@ pub fn no_widths(glyphs: [font.Glyph]) -> Text {
   "no width was given for {names.join(", ")}"
 }
 
-pub fn bad_script(mistakes: proofreading.Mistakes) -> List<Text> {
-  var messages = mistakes.findings.map(finding => {
-    in_script(finding.line_number, match finding.flaw {
+pub fn bad_script(bad: proofreading.BadScript) -> List<Text> {
+  var messages = bad.bad_lines.map(bad_line => {
+    in_script(bad_line.line_number, match bad_line.mistake {
       :malformed(mistake) => mistake.message()
       :bad_markup(mistake) => mistake.message
       :too_many_words(count) => too_many_words(count)
@@ -37,7 +37,7 @@ pub fn bad_script(mistakes: proofreading.Mistakes) -> List<Text> {
     })
   })
 
-  if not mistakes.missing.is_empty() { messages.push(no_widths(mistakes.missing)) }
+  if not bad.missing.is_empty() { messages.push(no_widths(bad.missing)) }
 
   messages
 }

@@ -1,13 +1,13 @@
 import ./font as fonts
 
-fn mistakes_in(lines: [Text]) -> Mistakes? {
+fn mistakes_in(lines: [Text]) -> BadScript? {
   hand = fonts.parse("A 1 2\nB 3\nspace 1 1") catch _ { panic("the widths have no mistake") }
-  _ = proofread(script.parse(lines.join("\n")), hand) catch mistakes { return mistakes }
+  _ = proofread(script.parse(lines.join("\n")), hand) catch bad { return bad }
   none
 }
 
-fn only(line_number: Int, flaw: Flaw) -> Mistakes {
-  Mistakes { findings: [Finding { line_number, flaw }], missing: [] }
+fn only(line_number: Int, mistake: Mistake) -> BadScript {
+  BadScript { bad_lines: [BadLine { line_number, mistake }], missing: [] }
 }
 
 test "labels and headings have no marks and need no widths" {
@@ -27,8 +27,8 @@ test "a mistake in the marks is on its own line, whatever was skipped above it" 
 }
 
 test "emphasis can't run into the next speech" {
-  expect mistakes_in(["X: *A", "Y: A*"])?.findings
-    == [1, 2].map(line_number => Finding { line_number, flaw: :bad_markup(:unclosed) })
+  expect mistakes_in(["X: *A", "Y: A*"])?.bad_lines
+    == [1, 2].map(line_number => BadLine { line_number, mistake: :bad_markup(:unclosed) })
 }
 
 test "each speech needs a word and may have 500, and is refused where it starts" {
@@ -38,14 +38,14 @@ test "each speech needs a word and may have 500, and is refused where it starts"
   expect mistakes_in(["Y: A", "X:", " * *"]) == only(2, :refused(:no_words))
 }
 
-test "a speech or a malformed line gets one finding, and none of its widths is listed" {
+test "a speech or a malformed line gets one message, and none of its widths is listed" {
   expect mistakes_in(["X: " + "Z ".repeat(501), " **", ` \`]) == only(2, :bad_markup(:doubled))
   expect mistakes_in(["X []: *Z", " **"]) == only(1, :malformed(:in_brackets(:empty_item)))
 }
 
 test "the widths that the other speeches lack are listed once each, as they first appear" {
-  expect mistakes_in(["X: Z *B*", "X: *Q C", "X: C Z B *Z*"]) == Mistakes {
-    findings: [Finding { line_number: 2, flaw: :bad_markup(:unclosed) }],
+  expect mistakes_in(["X: Z *B*", "X: *Q C", "X: C Z B *Z*"]) == BadScript {
+    bad_lines: [BadLine { line_number: 2, mistake: :bad_markup(:unclosed) }],
     missing: [
       Glyph { char: 'Z', face: :regular },
       Glyph { char: 'B', face: :emphasized },
