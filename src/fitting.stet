@@ -3,7 +3,7 @@ import ./breaking
 import ./lengths { Length, max_length }
 import ./oval { Oval, Style, has_proportions, holds_stack }
 import ./ruler {
-  Ruler, Word, are_breaks, breaks_ascend, more_words_are_wider, is_too_brief, line_width,
+  Ruler, Word, are_breaks, breaks_ascend, more_words_are_wider, cannot_taper, line_width,
   line_widths,
 }
 import ./shape { bulges, never_dips }
@@ -18,7 +18,7 @@ pub spec fn is_allowed(words: [Word], style: Style, breaks: [Int], balloon: Oval
   widths = line_widths(words, breaks)
   are_breaks(words, breaks)
     and never_dips(widths)
-    and (widths.size <= 2 or bulges(widths) or is_too_brief(words))
+    and (widths.size <= 2 or bulges(widths) or cannot_taper(words))
     and holds_stack(balloon, style, widths)
 }
 
@@ -54,9 +54,9 @@ pub spec fn is_best(words: [Word], style: Style, layout: Layout) -> Bool {
     and wins_ties(words, style, layout.breaks, layout.balloon)
 }
 
-// Being too brief never excuses a speech that has some way to taper.
-pub proof fn brief_speech_cannot_taper(words: [Word], breaks: [Int]) {
-  require are_breaks(words, breaks), is_too_brief(words)
+// `cannot_taper` never excuses a speech that has some way to taper.
+pub proof fn excused_speech_never_tapers(words: [Word], breaks: [Int]) {
+  require are_breaks(words, breaks), cannot_taper(words)
   claim not bulges(line_widths(words, breaks))
 
   widths = line_widths(words, breaks)
@@ -67,7 +67,7 @@ pub proof fn brief_speech_cannot_taper(words: [Word], breaks: [Int]) {
 
 // Nor is any other speech made to taper when it has no way to.
 pub proof fn other_speech_can_taper(words: [Word]) {
-  require not is_too_brief(words)
+  require not cannot_taper(words)
   claim any breaks: List<Int> {
     are_breaks(words, breaks)
       and never_dips(line_widths(words, breaks))
@@ -85,7 +85,7 @@ pub proof fn other_speech_can_taper(words: [Word]) {
 pub proof fn short_layouts_cost_nothing(words: [Word], style: Style, best: Layout, rival: Layout) {
   require is_best(words, style, best), are_breaks(words, rival.breaks)
   require never_dips(line_widths(words, rival.breaks))
-  require bulges(line_widths(words, rival.breaks)) or is_too_brief(words)
+  require bulges(line_widths(words, rival.breaks)) or cannot_taper(words)
   require has_proportions(rival.balloon, style.ratio)
   require holds_stack(rival.balloon, style, line_widths(words, rival.breaks))
   claim best.balloon.height <= rival.balloon.height and best.balloon.width <= rival.balloon.width

@@ -25,7 +25,7 @@ test "one line or two may beat a taper, whichever line is wider" {
   expect fit(ruler_of([200, 250, 100], 10), round)?.breaks == [0, 1, 3]
 }
 
-test "a speech that's too brief to taper gets the smallest balloon with no dip" {
+test "a speech that can't taper gets the smallest balloon with no dip" {
   expect fit(ruler_of([800, 700, 600], 300), round)?.breaks == [0, 1, 2, 3]
   expect fit(ruler_of([800, 100, 700], 50), round)?.breaks == [0, 1, 3]
 }

@@ -59,7 +59,7 @@ pub fn rankings(words: [Word], style: Style, height: Int) -> List<Ranking> {
 
   fitting
     .filter(each_one => {
-      each_one.widths.size < 3 or is_short_long_short(each_one.widths) or is_brief(words)
+      each_one.widths.size < 3 or is_short_long_short(each_one.widths) or has_no_way_to_taper(words)
     })
     .map(each_one => Ranking {
       line_count: each_one.widths.size,
@@ -103,7 +103,7 @@ pub fn width_of(line: [Word]) -> Int {
   line.sum(word => word.width) + line[..line.size - 1].sum(word => word.space_after)
 }
 
-fn is_brief(words: [Word]) -> Bool {
+fn has_no_way_to_taper(words: [Word]) -> Bool {
   if words.size < 3 { return true }
   between = width_of(words[1..words.size - 1])
   words[0].width >= between or words[words.size - 1].width >= between

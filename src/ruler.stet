@@ -38,8 +38,9 @@ pub spec fn line_widths(words: [Word], breaks: [Int]) -> [Int] {
   range_list(0, breaks.size - 1).map(row => line_width(words, breaks[row], breaks[row + 1]))
 }
 
-// The first or the last word is at least as wide as all the words between them.
-pub spec fn is_too_brief(words: [Word]) -> Bool {
+// The first or the last word is at least as wide as all the words between them, so no breaks would
+// taper. The remark "(too brief to taper)" goes by the printed lines instead, through shape.bulges.
+pub spec fn cannot_taper(words: [Word]) -> Bool {
   words.size < 3
     or line_width(words, 1, words.size - 1) <= max(words[0].width, words[words.size - 1].width)
 }
@@ -84,7 +85,7 @@ pub fn Ruler.widths(self, breaks: [Int]) -> List<Int> {
 }
 
 pub fn Ruler.can_taper(self) -> Bool {
-  claim result == not is_too_brief(@words)
+  claim result == not cannot_taper(@words)
 
   count = @words.size
   count >= 3 and @width(1, count - 1) > max(@words[0].width, @words[count - 1].width)

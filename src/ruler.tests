@@ -10,7 +10,7 @@ test "a line counts the spaces between its words, and none at its ends" {
   expect ruler.widths([0, 1, 3]) == [100, 602]
 }
 
-test "a speech is too brief to taper unless its inner words outweigh each outer one" {
+test "a speech can't taper unless its inner words outweigh each outer one" {
   expect not ruler_of([5], 1).can_taper() and not ruler_of([1, 5], 1).can_taper()
   expect ruler_of([4, 5, 4], 1).can_taper() and ruler_of([4, 2, 2, 4], 1).can_taper()
   expect not ruler_of([5, 2, 2, 1], 1).can_taper() and not ruler_of([1, 2, 2, 5], 1).can_taper()

@@ -1,7 +1,7 @@
 part of fitting
 
 proof fn inner_line_is_no_wider(words: [Word], breaks: [Int], row: Int) {
-  require are_breaks(words, breaks), is_too_brief(words), 0 < row < breaks.size - 2
+  require are_breaks(words, breaks), cannot_taper(words), 0 < row < breaks.size - 2
   claim line_width(words, breaks[row], breaks[row + 1])
     <= max(line_width(words, 0, breaks[1]), line_width(words, breaks[breaks.size - 2], words.size))
 
@@ -28,7 +28,7 @@ proof fn solutions_are_allowed(
   must_taper: Bool,
 ) {
   require oval.are_allowances(allowances, balloon, style, allowances.size)
-  require must_taper == (allowances.size >= 3 and not is_too_brief(words))
+  require must_taper == (allowances.size >= 3 and not cannot_taper(words))
   claim every breaks: List<Int> {
     if breaks.size == allowances.size + 1 {
       breaking.solves(words, allowances, must_taper, breaks)
