@@ -1,4 +1,4 @@
-// The whole job for a script, from its text to the text that's printed.
+// Letters a script, from its text to the text that's printed.
 import ./brackets { Room }
 import ./choosing { Attempt, has_no_option, is_winner }
 import ./dialogue

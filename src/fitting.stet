@@ -80,19 +80,6 @@ pub proof fn other_speech_can_taper(words: [Word]) {
   prove are_breaks(words, breaks) and never_dips(widths) and bulges(widths)
 }
 
-// Letting one or two lines compete costs nothing: the balloon is no larger than any that holds
-// a taper, or that holds any lines with no dip if the speech can't taper.
-pub proof fn short_layouts_cost_nothing(words: [Word], style: Style, best: Layout, rival: Layout) {
-  require is_best(words, style, best), are_breaks(words, rival.breaks)
-  require never_dips(line_widths(words, rival.breaks))
-  require bulges(line_widths(words, rival.breaks)) or cannot_taper(words)
-  require has_proportions(rival.balloon, style.ratio)
-  require holds_stack(rival.balloon, style, line_widths(words, rival.breaks))
-  claim best.balloon.height <= rival.balloon.height and best.balloon.width <= rival.balloon.width
-
-  prove is_allowed(words, style, rival.breaks, rival.balloon)
-}
-
 // Whatever the formula for the oval says, the text is never wider or higher than the padding
 // leaves.
 pub proof fn text_never_spills(words: [Word], style: Style, breaks: [Int], balloon: Oval) {

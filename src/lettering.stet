@@ -1,5 +1,5 @@
-// The whole job, from the text of a speech to the text of the report. Its claims join up those of
-// each stage.
+// Letters one speech, from its text to the text of its report. Its claims join up those of each
+// stage.
 import ./dialogue { BadMarkup, spaced }
 import ./fitting { Layout }
 import ./font { Font }

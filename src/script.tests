@@ -29,7 +29,7 @@ test "each indented comment gets its own message, whatever is above it" {
     == parse(above) + [2, 4, 5].map(line_number => malformed(line_number, :indented_comment))
 }
 
-test "a label ends at the first bracket or colon, and has no marks" {
+test "a label has no marks, and a later colon or bracket is part of the dialogue" {
   expect parse("1. *Zoë] (off) \t: AT 3:00 [SIC]")
     == [plain("1. *Zoë] (off)", " AT 3:00 [SIC]", [1])]
   expect parse("/\u{a0}:") == [plain("/\u{a0}", "", [1])]
