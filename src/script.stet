@@ -44,13 +44,9 @@ pub data BadLine { line_number: Int, mistake: Mistake }
 // A malformed line is an entry too, so that one run can report every mistake in order.
 pub type Entry = heading(Text) | speech(Speech) | malformed(BadLine)
 
-type Kind =
-  | skipped             // It's blank, or is a comment with no colon.
-  | comment_with_colon  // It may be a speech that was cut, so it ends the speech above.
-  | heading
-  | indented  // It goes on with the speech above.
-  | opening   // It has to start a speech.
-  | malformed(Mistake)
+// What a line is. It's skipped if it's blank or a comment with no colon, and an opening is one that
+// has to start a speech.
+type Kind = skipped | comment_with_colon | heading | indented | opening | malformed(Mistake)
 
 // README.md's list, in its order. No other code looks at how a line begins.
 fn kind_of(line: Str) -> Kind {
@@ -75,7 +71,11 @@ pub fn parse(text: Str) -> List<Entry> {
   }
 
   lines = endings.lines_of(text)
-  var entries = List<Entry>(), is_cut_off = false
+  var entries = List<Entry>()
+
+  // A comment with a colon may be a speech that was cut, so the indented lines below it mustn't go
+  // to the speech above.
+  var is_cut_off = false
   spec var passages: List<Passage> = []
   for at, line in lines {
     invariant are_passages(passages, unskipped(lines[..at])) and are_entries(entries, passages)
