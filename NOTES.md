@@ -34,16 +34,12 @@
 - A character is one Unicode code point. Capitals and small letters are separate, and a combining
   accent needs a width of its own, which may be 0.
 - A speech of several words needs a width for each of its spaces, even one that ends up at a break.
-- `**`, an emphasis that's never closed and a backslash before anything but `*` or `\` are refused.
 - A character that's listed twice in the widths is refused, and so is a number that needs a fourth
   decimal place, which is never rounded.
-- A row of the widths may be indented, so a space has to be listed as `space` or `U+0020`. A row that
-  begins with a real space, as in `  3 4`, gives the digit 3 a width.
 - In a speech, a form feed ends a word too, but doesn't count toward the line number in a message. Other
   spaces and breaks, such as U+000B, U+2028 and U+3000, don't end a word, and need a width.
 - An asterisk is a mark even with spaces on both sides, so `2 * 3 * 4` emphasizes the 3.
-- Both inputs have to be UTF-8. A byte-order mark at the start is ignored. Anywhere else, U+FEFF is
-  a character like any other.
+- Both inputs have to be UTF-8. Anywhere but at the start, U+FEFF is a character like any other.
 - Brackets end at the first `]`. A tab in or after them is a mistake, and so is any spelling of the room
   but `max`, one space and `WxH`, such as `max 80 x 40` or `MAX 80X40`. A ratio may be listed twice.
 - Several indented lines in a row with no speech above them get one message, at the first. It mentions

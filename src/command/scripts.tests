@@ -2,15 +2,9 @@
 import server/scenarios { CommandResult, run_command, write_file }
 import ./harness { block, refusal, usual, with_tool }
 
-test "a script is lettered in one run, from a file or standard input" with scenarios {
-  text = """
-    # PAGE 1
-    // She's at the door.
-    1. MARA: I TOLD YOU *NEVER*
-      TO OPEN THAT!
-    2. Joe (off) [3:2, 3:1, max 80x40]: UNBELIEVABLE!
+const sample_page: Str = embed "../../examples/page.txt"
 
-    """
+test "a script is lettered in one run, from a file or standard input" with scenarios {
   stdout = """
     # PAGE 1
 
@@ -29,8 +23,8 @@ test "a script is lettered in one run, from a file or standard input" with scena
 
     """
   with_tool(() => {
-    write_file("issue", "\u{feff}{text}")
-    expect run_command("--script {usual}", input: text) == CommandResult { stdout }
+    write_file("issue", "\u{feff}{sample_page}")
+    expect run_command("--script {usual}", input: sample_page) == CommandResult { stdout }
     expect run_command("--script {usual} issue") == CommandResult { stdout }
   })
 }
